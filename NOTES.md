@@ -1,0 +1,18 @@
+# Notes
+
+## Open questions about the spec
+- **Which wrong answers must be visibly wrong?** The spec doesn't limit them, so it's all of them:
+  any set of sockets, of any size, that doesn't light the whole floor.
+- **How small is "an invisible sliver"?** Here, it's darkness that has no room for a dot 3 mm across
+  on the puzzle sheet, printed at full size.
+- **Which wrong answer is "the most tempting"?** Here, it's the one that has as many lamps as the
+  right answer and lights the most floor.
+
+## Rules that must always hold
+1. The answer lights the whole floor.
+2. No smaller set of the marked sockets does, and no other set of the same size, so a pupil who is
+   right always agrees with the key.
+3. Light never passes through a wall or a shelf.
+4. Every wrong answer leaves a dark patch that's big enough to see.
+5. The wrong answer in the key is the most tempting one, and the corner shown dark really is dark.
+6. The puzzle sheet and the key show the same shop, and the sheet doesn't give the answer away.
