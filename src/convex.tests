@@ -1,0 +1,46 @@
+// A small grid, so that cuts often run through corners and along edges.
+type Small = Int where -1 <= it <= 7
+
+fn at(x: Int, y: Int) -> Point { Point { x, y } }
+fn square() -> Convex { Convex.rectangle(at(0, 0), at(6, 6)) }
+
+fn areas_after_cut(from: Point, to: Point) -> List<F64> {
+  square().cut([Segment.between(from, to)]).map(part => part.area())
+}
+
+test "a cut through edges or corners makes two parts" {
+  expect areas_after_cut(at(2, 0), at(2, 6)) == [12.0, 24.0]
+  expect areas_after_cut(at(0, 0), at(6, 6)) == [18.0, 18.0]
+}
+
+test "a segment that only touches, or that points at the polygon from outside, cuts nothing" {
+  expect areas_after_cut(at(0, 0), at(6, 0)) == [36.0]
+  expect areas_after_cut(at(-1, 1), at(1, -1)) == [36.0]
+  expect areas_after_cut(at(3, 6), at(3, 9)) == [36.0]
+  expect areas_after_cut(at(3, 9), at(3, 6)) == [36.0]
+}
+
+test "the parts fill the polygon, and no segment runs inside one" (
+  cuts: List<(Small, Small, Small, Small)>,
+) {
+  ends =
+    cuts.map(((x, y, to_x, to_y)) => (at(x, y), at(to_x, to_y))).filter(((from, to)) => from != to)
+  parts = square().cut(ends.map(((from, to)) => Segment.between(from, to)))
+  expect (parts.sum(part => part.area()) - 36.0).abs() < 1e-9
+  for part in parts {
+    expect part.area() > 0.0
+    expect parts.count(other => other.contains(part.inner_point())) == 1
+  }
+
+  for (from, to) in ends {
+    for step in 0..=16 {
+      point = ExactPoint {
+        x: from.x * step + to.x * (16 - step),
+        y: from.y * step + to.y * (16 - step),
+        scale: 16,
+      }
+
+      expect not parts.any(part => part.corners.all(corner => corner.onward.side(point) > 0))
+    }
+  }
+}
