@@ -1,0 +1,46 @@
+// Small shops, drawn by hand, that several modules' tests share.
+import ./geometry { Point }
+import ./shop { Shop }
+
+pub fn at(x: Int, y: Int) -> Point { Point { x, y } }
+pub fn ring(corners: [(Int, Int)]) -> List<Point> { corners.map(((x, y)) => at(x, y)) }
+
+pub fn box(left: Int, bottom: Int, right: Int, top: Int) -> List<Point> {
+  ring([(left, bottom), (right, bottom), (right, top), (left, top)])
+}
+
+pub fn shop_of(take outline: List<Point>, take shelves: List<List<Point>> = []) -> Shop {
+  Shop.of(outline, shelves) else panic("the sample isn't a valid shop")
+}
+
+// A square of 12, with a square shelf of 4 in the middle.
+pub fn island() -> Shop { shop_of(box(0, 0, 12, 12), [box(4, 4, 8, 8)]) }
+
+// A square of 12, less its upper right quarter.
+pub fn elbow() -> Shop {
+  shop_of(ring([(0, 0), (12, 0), (12, 6), (6, 6), (6, 12), (0, 12)]))
+}
+
+// Slanted walls, alcoves and shelves, with many corners in line with each other.
+pub fn awkward() -> Shop {
+  shop_of(
+    ring([
+      (2, 0),
+      (6, 0),
+      (6, 2),
+      (8, 2),
+      (8, 0),
+      (12, 0),
+      (12, 4),
+      (10, 6),
+      (12, 8),
+      (12, 12),
+      (6, 12),
+      (4, 12),
+      (4, 10),
+      (0, 10),
+      (0, 2),
+    ]),
+    [box(2, 4, 4, 8), ring([(6, 4), (8, 6), (7, 7), (5, 5)]), ring([(6, 9), (10, 9), (8, 10)])],
+  )
+}
