@@ -1,16 +1,7 @@
 // Works out the polygon that one lamp lights.
+import ./beam { Beam }
 import ./geometry { ExactPoint, Line, Point, Position, Segment }
 import ./shop { Shop, Wall }
-
-// A triangle of light. It leaves the lamp between two rays, and ends on a wall.
-data Beam { right: Line, left: Line, wall: Line }
-
-fn Beam.right_corner(self) -> ExactPoint { @right.meet(@wall) }
-fn Beam.left_corner(self) -> ExactPoint { @left.meet(@wall) }
-
-fn Beam.contains(self, point: ExactPoint) -> Bool {
-  @right.side(point) >= 0 and @left.side(point) <= 0 and @wall.side(point) >= 0
-}
 
 // All that a lamp lights, as a fan of beams that runs counterclockwise around it.
 pub type Reach { pub readonly lamp: Point, beams: List<Beam> }
@@ -56,9 +47,9 @@ fn beams_from(shop: Shop, lamp: Point) -> List<Beam> {
     left = rays[(index + 1) % rays.size]
     wall = first_wall_hit(shop, lamp, right.direction().plus(left.direction()))
     if edit beams.last() is some(previous) and previous.wall == wall {
-      previous.left = left
+      previous = Beam.between(previous.right, left, wall)
     } else {
-      beams.push(Beam { right, left, wall })
+      beams.push(Beam.between(right, left, wall))
     }
   }
 
@@ -68,7 +59,19 @@ fn beams_from(shop: Shop, lamp: Point) -> List<Beam> {
 pub fn Reach.of(shop: Shop, lamp: Point) -> Reach {
   require shop.is_open_floor(lamp)
 
-  Reach { lamp, beams: beams_from(shop, lamp) }
+  // Light never passes through a wall or a shelf.
+  claim every beam in result.beams {
+    every wall in shop.walls { beam.stays_clear_of(wall) }
+  }
+
+  beams = beams_from(shop, lamp)
+  for beam in beams {
+    for wall in shop.walls {
+      if not beam.is_clear_of(wall) { panic("a beam of light passes through a wall") }
+    }
+  }
+
+  Reach { lamp, beams }
 }
 
 // Includes the edge of the light.
@@ -76,9 +79,8 @@ pub fn Reach.contains(self, point: ExactPoint) -> Bool { @beams.any(beam => beam
 
 // The corners of the lit polygon, counterclockwise.
 pub fn Reach.outline(self) -> List<Position> {
-  var corners = @beams.flat_map(beam => {
-    [beam.right_corner().position(), beam.left_corner().position()]
-  })
+  var corners =
+    @beams.flat_map(beam => { [beam.right_corner.position(), beam.left_corner.position()] })
 
   corners.dedup()
   corners
@@ -89,7 +91,7 @@ pub fn Reach.shadow_edges(self) -> List<Segment> {
   var edges = List<Segment>()
   for index, beam in @beams {
     line = beam.left
-    (before, after) = (beam.left_corner(), @beams[(index + 1) % @beams.size].right_corner())
+    (before, after) = (beam.left_corner, @beams[(index + 1) % @beams.size].right_corner)
     lead = geometry.lead(line.direction(), after, before)
     if lead > 0 { edges.push(Segment { line, from: before, to: after }) }
     if lead < 0 { edges.push(Segment { line, from: after, to: before }) }
