@@ -1,0 +1,43 @@
+import ./geometry { Point }
+import ./model
+import ./samples { at }
+
+type Small = Int where 1 <= it <= 11
+
+fn divided(shop: Shop, sockets: [Point]) -> List<Piece> {
+  divide(shop, sockets.map(socket => Reach.of(shop, socket)))
+}
+
+fn squares_lit_by(pieces: [Piece], lit_by: Lamps) -> F64 {
+  area = pieces.sum(piece => if piece.lit_by == lit_by { Int(piece.area) } else { 0 })
+  (F64(area) / F64(units_per_square) * 1000.0).round() / 1000.0
+}
+
+test "two lamps divide an elbow into what each lights alone, and what both light" {
+  pieces = divided(samples.elbow(), [at(9, 3), at(3, 9)])
+  expect [0, 1, 2, 3].map(lit_by => squares_lit_by(pieces, lit_by)) == [0.0, 18.0, 18.0, 72.0]
+}
+
+test "light that runs along a shelf leaves no dark piece, and a near miss does" {
+  // Lamps that are level with the top of the shelf light the floor right down to that side.
+  shop = samples.shop_of(samples.box(0, 0, 12, 12), [samples.ring([(6, 4), (8, 8), (4, 8)])])
+  expect divided(shop, [at(2, 8), at(10, 8), at(6, 1)]).all(piece => piece.lit_by != 0)
+  expect divided(shop, [at(2, 7), at(10, 7), at(6, 1)]).any(piece => piece.lit_by == 0)
+}
+
+test "the pieces tile the floor, and each is lit by the sockets that a ruler says" (
+  places: [(Small, Small); 12],
+) {
+  shop = samples.awkward()
+  sockets = places.map(((x, y)) => at(x, y)).filter(socket => shop.is_open_floor(socket))
+  pieces = divided(shop, sockets)
+  expect (pieces.sum(piece => piece.shape.area()) - 112.0).abs() < 1e-9
+  for probe in model.probes(12, 12, 2) {
+    holders = pieces.filter(piece => piece.shape.contains(probe.exact()))
+    expect holders.size <= 1
+    for socket, lamp in sockets {
+      is_lit = holders.any(piece => lamps.has(piece.lit_by, socket))
+      expect is_lit == model.sees(shop, lamp, probe)
+    }
+  }
+}

@@ -1,0 +1,46 @@
+// Sets of sockets. There are so few that a search can try them all.
+
+pub const socket_count = 12
+pub const set_count = 4096
+
+pub type Socket = Int where 0 <= it < socket_count
+
+// The sockets that have a lamp in them, with one bit for each.
+pub type Lamps = Int where 0 <= it < set_count
+
+pub fn only(socket: Socket) -> Lamps { 1 << socket }
+pub fn has(lamps: Lamps, socket: Socket) -> Bool { (lamps >> socket) & 1 == 1 }
+pub fn count(lamps: Lamps) -> Int { Int(u16(lamps).count_ones()) }
+
+pub fn share_any(first: Lamps, second: Lamps) -> Bool {
+  claim result == any socket in 0..socket_count { has(first, socket) and has(second, socket) }
+
+  first & second != 0
+}
+
+pub fn is_subset(part: Lamps, whole: Lamps) -> Bool { part & whole == part }
+
+pub fn sockets(lamps: Lamps) -> List<Socket> {
+  var found = List<Socket>()
+  for socket in 0..socket_count {
+    if has(lamps, socket) { found.push(socket) }
+  }
+
+  found
+}
+
+pub fn letter(socket: Socket) -> Text { "{Char(u8('A' + socket))}" }
+
+// As in "A, C and K".
+pub fn names(lamps: Lamps) -> Text {
+  var letters = sockets(lamps).map(socket => letter(socket))
+  last = letters.pop() else return "none"
+  if letters.is_empty() { last } else { "{letters.join(", ")} and {last}" }
+}
+
+expect set_count == 1 << socket_count
+expect names(0) == "none" and names(only(1)) == "B" and names(0b1000_0000_0101) == "A, C and L"
+
+test "a set's count is the number of its sockets" {
+  for lamps in 0..set_count { expect count(lamps) == sockets(lamps).size }
+}
