@@ -1,6 +1,7 @@
 // Divides the floor by the lit polygons, into pieces that each lamp lights wholly or not at all.
 import ./convex { Convex }
-import ./lamps { Lamps, Socket }
+import ./geometry { Point }
+import ./lamps { Lamps }
 import ./light { Reach }
 import ./shop { Shop }
 
@@ -17,30 +18,35 @@ pub fn Piece.of(take shape: Convex, lit_by: Lamps) -> Piece {
   Piece { shape, area, lit_by }
 }
 
-pub fn unlit_floor(shop: Shop) -> List<Piece> { shop.floor().map(shape => Piece.of(shape, 0)) }
+pub type Division {
+  pub readonly shop: Shop,
+  pub readonly reaches: List<Reach>,  // one for each socket, in order
+  pub readonly pieces: List<Piece>,
+}
+
+pub fn Division.of(shop: Shop, sockets: [Point]) -> Division {
+  pieces = shop.floor().map(shape => Piece.of(shape, 0))
+  var division = Division { shop, reaches: [], pieces }
+  for socket in sockets { division = division.with_socket(socket) }
+  division
+}
 
 // Divides the pieces further, by what one more socket reaches.
-pub fn add_socket(pieces: [Piece], socket: Socket, reach: Reach) -> List<Piece> {
+pub fn Division.with_socket(self, socket: Point) -> Division {
+  require @reaches.size < lamps.socket_count
+
+  reach = Reach.of(@shop, socket)
   edges = reach.shadow_edges()
-  var divided = List<Piece>()
-  for piece in pieces {
+  var pieces = List<Piece>()
+  for piece in @pieces {
     for part in take piece.shape.cut(edges) {
       // No shadow's edge runs through the part now, so one point inside it speaks for them all.
-      is_lit = reach.contains(part.inner_point())
-      divided.push(
-        Piece.of(part, if is_lit { piece.lit_by | lamps.only(socket) } else { piece.lit_by })
-      )
+      added = if reach.contains(part.inner_point()) { lamps.only(@reaches.size) } else { 0 }
+      pieces.push(Piece.of(part, piece.lit_by | added))
     }
   }
 
-  divided
+  Division { shop: copy @shop, reaches: copy @reaches + [reach], pieces }
 }
 
-// Each socket is numbered by its place in `reaches`.
-pub fn divide(shop: Shop, reaches: [Reach]) -> List<Piece> {
-  require reaches.size <= lamps.socket_count
-
-  var pieces = unlit_floor(shop)
-  for socket, reach in reaches { pieces = add_socket(pieces, socket, reach) }
-  pieces
-}
+pub fn Division.sockets(self) -> List<Point> { @reaches.map(reach => reach.lamp) }

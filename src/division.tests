@@ -1,12 +1,9 @@
-import ./geometry { Point }
 import ./model
 import ./samples { at }
 
 type Small = Int where 1 <= it <= 11
 
-fn divided(shop: Shop, sockets: [Point]) -> List<Piece> {
-  divide(shop, sockets.map(socket => Reach.of(shop, socket)))
-}
+fn divided(shop: Shop, sockets: [Point]) -> List<Piece> { Division.of(shop, sockets).pieces }
 
 fn squares_lit_by(pieces: [Piece], lit_by: Lamps) -> F64 {
   area = pieces.sum(piece => if piece.lit_by == lit_by { Int(piece.area) } else { 0 })

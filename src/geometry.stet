@@ -29,6 +29,11 @@ pub fn Position.distance_to(self, other: Position) -> F64 {
   (across * across + up * up).sqrt()
 }
 
+// The position that's this share of the way to another.
+pub fn Position.toward(self, other: Position, share: F64) -> Position {
+  Position { x: @x + share * (other.x - @x), y: @y + share * (other.y - @y) }
+}
+
 // The points where a·x + b·y + c is 0. The line has a direction, and that sum is positive on its
 // left.
 pub data Line { a: Int, b: Int, c: Int }
@@ -72,7 +77,7 @@ pub fn Segment.distance_to(self, point: Position) -> F64 {
   (across, up) = (to.x - from.x, to.y - from.y)
   along = ((point.x - from.x) * across + (point.y - from.y) * up) / (across * across + up * up)
   share = along.clamp(0.0, 1.0)  // Past either end, the nearest point is that end.
-  point.distance_to(Position { x: from.x + share * across, y: from.y + share * up })
+  point.distance_to(from.toward(to, share))
 }
 
 // The area inside a polygon, which is negative if its corners run clockwise.

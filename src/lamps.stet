@@ -9,6 +9,7 @@ pub type Socket = Int where 0 <= it < socket_count
 pub type Lamps = Int where 0 <= it < set_count
 
 pub fn only(socket: Socket) -> Lamps { 1 << socket }
+pub fn all_but(lamps: Lamps) -> Lamps { lamps ^ (set_count - 1) }
 pub fn has(lamps: Lamps, socket: Socket) -> Bool { (lamps >> socket) & 1 == 1 }
 pub fn count(lamps: Lamps) -> Int { Int(u16(lamps).count_ones()) }
 

@@ -1,6 +1,7 @@
 // The rule of the puzzle, as a pupil would apply it with a ruler. It reads only the corners of the
 // plan, and calls none of the code that it checks.
-import ./geometry { ExactPoint, Point }
+import math { tau }
+import ./geometry { ExactPoint, Point, Position }
 import ./shop { Shop }
 
 // Probes stand on a much finer grid than the shop's, with this many steps to a square.
@@ -47,4 +48,12 @@ pub fn probes(width: Int, height: Int, density: Int) -> List<Probe> {
   }
 
   found
+}
+
+// Probes all over a disc, out to just inside its rim.
+pub fn probes_in_disc(center: Position, radius: F64) -> List<Probe> {
+  List.filled_by(72, index => {
+    (distance, angle) = (radius * F64(index % 3 + 1) / 3.001, (F64(index) + 0.3) / 72.0 * tau)
+    probe_near(center.x + distance * angle.cos(), center.y + distance * angle.sin())
+  })
 }

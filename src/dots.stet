@@ -1,0 +1,95 @@
+// Tells darkness that a pupil can see from a sliver, by whether a round dot fits in it.
+import ./division { Division, Piece }
+import ./geometry { Position }
+import ./lamps { Lamps, set_count }
+
+// In squares. The puzzle sheet's squares are 6 mm, so there a dot is 3 mm across.
+pub const radius = 0.25
+
+// A disc that lies wholly on the floor, and the sockets whose light touches any part of it.
+pub type Dot { pub readonly center: Position, pub readonly lit_by: Lamps }
+
+// The center has to be in the piece. A socket that doesn't light the piece can then only touch the
+// dot if one of its shadows ends within the radius.
+fn dot_at(division: Division, piece: Piece, center: Position) -> Dot? {
+  if division.shop.distance_to_walls(center) < radius { return none }
+
+  var lit_by = piece.lit_by
+  for socket, reach in division.reaches {
+    if reach.shadow_edges().any(edge => edge.distance_to(center) < radius) {
+      lit_by |= lamps.only(socket)
+    }
+  }
+
+  Dot { center, lit_by }
+}
+
+// The middle of the piece, and some places on the way from there to each corner.
+fn places_to_try(piece: Piece) -> List<Position> {
+  corners = piece.shape.outline()
+  middle = Position {
+    x: corners.sum(corner => corner.x) / F64(corners.size),
+    y: corners.sum(corner => corner.y) / F64(corners.size),
+  }
+
+  [middle]
+    + [0.25, 0.5, 0.75].flat_map(share => corners.map(corner => middle.toward(corner, share)))
+}
+
+// Looks for a dot that these lamps leave wholly dark, in the largest dark pieces first. It may miss
+// a tight fit, which only rejects a room that would have been fair.
+pub fn find_dark_dot(division: Division, chosen: Lamps) -> Dot? {
+  claim if result is some(dot) { not lamps.share_any(dot.lit_by, chosen) }
+
+  dark = division.pieces.filter(piece => not lamps.share_any(piece.lit_by, chosen))
+  for piece in dark.sorted_by(piece => -piece.area) {
+    for center in places_to_try(piece) {
+      dot = dot_at(division, piece, center) else continue
+      if not lamps.share_any(dot.lit_by, chosen) { return dot }
+    }
+  }
+
+  none
+}
+
+// Any set of lamps that leaves a piece dark also leaves one of the dots dark.
+pub spec fn expose_wrong_answers(dots: [Dot], pieces: [Piece]) -> Bool {
+  every chosen in 0..set_count {
+    every piece in pieces {
+      lamps.share_any(piece.lit_by, chosen)
+        or any dot in dots { not lamps.share_any(dot.lit_by, chosen) }
+    }
+  }
+}
+
+// Returns none if some wrong answer would miss only a sliver.
+pub fn find_telltale_dots(division: Division) -> List<Dot>? {
+  claim if result is some(dots) { expose_wrong_answers(dots, division.pieces) }
+
+  // The hardest case for a piece is that every socket which can't light it has a lamp. A dot that
+  // stays dark then serves for all the others, so starting with the worst lit needs the fewest.
+  pieces = division.pieces.sorted_by(piece => lamps.count(piece.lit_by))
+  var dots = List<Dot>()
+  for index, piece in pieces {
+    invariant every done in pieces[..index] {
+      any dot in dots { lamps.is_subset(dot.lit_by, done.lit_by) }
+    }
+
+    if dots.any(dot => lamps.is_subset(dot.lit_by, piece.lit_by)) { continue }
+    found = try find_dark_dot(division, lamps.all_but(piece.lit_by))
+    prove lamps.is_subset(found.lit_by, piece.lit_by)
+    dots.push(found)
+  }
+
+  prove every piece in division.pieces {
+    any dot in dots { lamps.is_subset(dot.lit_by, piece.lit_by) }
+  }
+
+  prove every part: Lamps, whole: Lamps, chosen: Lamps {
+    if lamps.is_subset(part, whole) and lamps.share_any(part, chosen) {
+      lamps.share_any(whole, chosen)
+    }
+  }
+
+  dots
+}
