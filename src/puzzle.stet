@@ -1,0 +1,40 @@
+// Decides whether a shop and its sockets make a fair puzzle. Only a Puzzle can be drawn.
+import ./cover
+import ./division { Division }
+import ./dots { Dot }
+import ./lamps { Lamps }
+
+pub type Rejection = no_single_answer | no_wrong_answer | sliver
+
+pub type Puzzle {
+  pub readonly division: Division,
+  pub readonly answer: Lamps,
+  pub readonly tempting: Lamps,
+  pub readonly dark_corner: Dot,  // where the key points, to show that `tempting` is wrong
+  telltales: List<Dot>,
+}
+  claim cover.is_answer(@division.pieces, @answer)
+  claim cover.is_most_tempting(@division.pieces, @tempting, lamps.count(@answer))
+  claim not lamps.share_any(@dark_corner.lit_by, @tempting)
+  claim dots.expose_wrong_answers(@telltales, @division.pieces)
+
+pub fn Puzzle.of(division: Division) -> Puzzle {
+  answer = cover.find_answer(division.pieces) else fail Rejection.no_single_answer
+  telltales = dots.find_telltale_dots(division) else fail Rejection.sliver
+  tempting = cover.find_most_tempting(division.pieces, lamps.count(answer))
+    else fail Rejection.no_wrong_answer
+  dark_corner = dots.find_dark_dot(division, tempting) else fail Rejection.sliver
+  Puzzle { division, answer, tempting, dark_corner, telltales }
+}
+
+pub fn Puzzle.lamp_count(self) -> Int { lamps.count(@answer) }
+
+// A pupil who uses no more lamps than the key does, and disagrees with it, can be shown a dot that
+// none of those lamps touches.
+pub proof fn nobody_is_marked_wrong_unfairly(puzzle: Puzzle, chosen: Lamps) {
+  require chosen != puzzle.answer and lamps.count(chosen) <= lamps.count(puzzle.answer)
+  claim any dot in puzzle.telltales { not lamps.share_any(dot.lit_by, chosen) }
+
+  prove not cover.lights_all(puzzle.division.pieces, chosen)
+  prove any piece in puzzle.division.pieces { not lamps.share_any(piece.lit_by, chosen) }
+}
