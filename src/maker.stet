@@ -1,0 +1,144 @@
+// Searches for a good puzzle. It only proposes rooms and sockets: `Puzzle.of` decides what's fair.
+import random { Rng }
+import ./cover
+import ./division { Division }
+import ./geometry { Point }
+import ./lamps
+import ./puzzle { Puzzle }
+import ./rooms
+import ./shop { Shop }
+
+// How many lamps the answer has.
+pub type LampCount = Int where 3 <= it <= 5, "has to be 3, 4 or 5"
+
+// A shop needs about this much in it to call for that many lamps.
+table furnishing(lamp_count: LampCount) -> (Int, Int) {
+  3 => (3, 2)
+  4 => (4, 3)
+  5 => (5, 4)
+}
+
+const min_socket_gap = 3.0  // leaves room for the letters
+const min_wall_gap = 1.0
+
+// The effort spent on one shop, before it's given up for another.
+const answer_moves = 300
+const decoy_tries = 40
+const decoys_compared = 4
+
+// A wrong answer is a near miss if it leaves less than this percentage of the floor dark.
+const near_miss_percent = 1
+const min_near_misses = 5
+
+fn socket_places(plan: Shop) -> List<Point> {
+  var places = List<Point>()
+  for x in 0..=shop.width {
+    for y in 0..=shop.height {
+      place = Point { x, y }
+      if plan.is_open_floor(place) and plan.distance_to_walls(place.position()) >= min_wall_gap {
+        places.push(place)
+      }
+    }
+  }
+
+  places
+}
+
+fn distance(first: Point, second: Point) -> F64 { first.position().distance_to(second.position()) }
+
+fn free_places(places: [Point], sockets: [Point]) -> List<Point> {
+  places.filter(place => sockets.all(socket => distance(place, socket) >= min_socket_gap))
+}
+
+// Moves lamps about, keeping each move that adds no darkness, until they light the whole floor.
+fn plant_answer(edit rng: Rng, plan: Shop, places: [Point], lamp_count: LampCount) -> Puzzle? {
+  var sockets = List<Point>()
+  for _ in 0..lamp_count { sockets.push(try rng.choice(free_places(places, sockets))) }
+
+  every_lamp = lamps.all_but(0)
+  var least_dark = Int.max_value()
+  for _ in 0..answer_moves {
+    var others = copy sockets
+    moved = others.swap_remove(rng.below(lamp_count))
+    stride = if rng.chance(0.7) { 3.0 } else { F64.infinity() }
+    nearby = free_places(places, others).filter(place => distance(place, moved) <= stride)
+    trial = Division.of(plan, others + [try rng.choice(nearby)])
+    dark = cover.dark_area(trial.pieces, every_lamp)
+    if dark > least_dark { continue }
+    least_dark = dark
+    sockets = trial.sockets()
+    if fair_puzzle(trial, lamp_count) is some(planted) { return planted }
+  }
+
+  none
+}
+
+fn fair_puzzle(division: Division, lamp_count: LampCount) -> Puzzle? {
+  claim if result is some(found) { found.lamp_count() == lamp_count }
+
+  puzzle = Puzzle.of(division) catch _ { return none }
+  if puzzle.lamp_count() == lamp_count { puzzle } else { none }
+}
+
+// Counts the wrong answers, with as many lamps as the right one, that look right at a glance.
+fn near_misses(puzzle: Puzzle) -> Int {
+  pieces = puzzle.division.pieces
+  floor_area = cover.dark_area(pieces, 0)
+  var found = 0
+  for chosen in 0..1 << puzzle.division.reaches.size {
+    if not cover.is_wrong_answer(pieces, chosen, puzzle.lamp_count()) { continue }
+    if cover.dark_area(pieces, chosen) * 100 < floor_area * near_miss_percent { found += 1 }
+  }
+
+  found
+}
+
+// Counts the sockets that give themselves away, by being the only one to light some place.
+fn giveaways(puzzle: Puzzle) -> Int {
+  lamps.sockets(puzzle.answer).count(socket => {
+    puzzle.division.pieces.any(piece => piece.lit_by == lamps.only(socket))
+  })
+}
+
+// Tries a few sockets that keep the puzzle fair, and adds the one that makes it hardest.
+fn with_decoy(edit rng: Rng, puzzle: Puzzle, places: [Point], lamp_count: LampCount) -> Puzzle? {
+  free = free_places(places, puzzle.division.sockets())
+  var options = List<Puzzle>()
+  for place in rng.sample(free, min(free.size, decoy_tries)) {
+    options.push(fair_puzzle(puzzle.division.with_socket(place), lamp_count) else continue)
+    if options.size == decoys_compared { break }
+  }
+
+  options.max_by(option => (-giveaways(option), near_misses(option)))
+}
+
+// A giveaway is a good way in for a pupil, but at least two of the lamps have to take some thought.
+fn is_worth_setting(puzzle: Puzzle) -> Bool {
+  puzzle.lamp_count() - giveaways(puzzle) >= 2 and near_misses(puzzle) >= min_near_misses
+}
+
+fn attempt(edit rng: Rng, lamp_count: LampCount) -> Puzzle? {
+  (alcove_count, shelf_count) = furnishing(lamp_count)
+  plan = try rooms.propose(edit rng, alcove_count, shelf_count)
+  places = socket_places(plan)
+  var puzzle = try plant_answer(edit rng, plan, places, lamp_count)
+  for _ in lamp_count..lamps.socket_count {
+    puzzle = try with_decoy(edit rng, puzzle, places, lamp_count)
+  }
+
+  if not is_worth_setting(puzzle) { return none }
+
+  // The answer was placed first. Lettering the sockets from left to right hides that.
+  sockets = puzzle.division.sockets().sorted_by(socket => (socket.x, -socket.y))
+  fair_puzzle(Division.of(plan, sockets), lamp_count)
+}
+
+// Tries rooms until one makes a good puzzle. The same seed and count always give the same one.
+pub fn make(seed: Int, lamp_count: LampCount) -> Puzzle {
+  claim result.lamp_count() == lamp_count
+
+  var rng = random.stream(seed, lamp_count)
+  loop {
+    if attempt(edit rng, lamp_count) is some(puzzle) { return puzzle }
+  }
+}

@@ -1,0 +1,43 @@
+import ./model
+
+// The distinct sets of sockets that light some probe, found with a ruler alone.
+fn sightings(puzzle: Puzzle) -> List<Int> {
+  var found = Set<Int>()
+  floor = puzzle.division.shop.floor()
+  sockets = puzzle.division.sockets()
+  for probe in model.probes(shop.width, shop.height, 4) {
+    var lit_by = 0
+    for socket, lamp in sockets {
+      if model.sees(puzzle.division.shop, lamp, probe) { lit_by += 1 << socket }
+    }
+
+    if floor.any(part => part.contains(probe.exact())) { found.add(lit_by) }
+  }
+
+  found.keys()
+}
+
+// The probes are close enough together that one lands in any dot. So if no wrong answer misses only
+// a sliver, they have to agree with the exact pieces about every set of sockets.
+test "a ruler finds the same answer, and a dark place for every wrong one" {
+  lamp_count = each(3, 4, 5)
+  puzzle = make(each(0, 1, 2), lamp_count)
+  seen = sightings(puzzle)
+  for chosen in 0..4096 {
+    lights_floor = seen.all(lit_by => lit_by & chosen != 0)
+    expect lights_floor == cover.lights_all(puzzle.division.pieces, chosen)
+    if u16(chosen).count_ones() <= lamp_count { expect lights_floor == (chosen == puzzle.answer) }
+  }
+}
+
+test "a dozen sockets stand apart, and are lettered from left to right" {
+  sockets = make(each(3, 4), 3).division.sockets()
+  expect sockets.size == 12
+  expect sockets.map(socket => socket.x).is_sorted()
+  expect sockets.all(socket => sockets.count(other => distance(socket, other) < 3.0) == 1)
+}
+
+test "a seed always gives the same puzzle" {
+  expect make(5, 3).division.sockets() == make(5, 3).division.sockets()
+  expect make(5, 3).division.sockets() != make(6, 3).division.sockets()
+}
