@@ -1,0 +1,78 @@
+// The parts of a picture that the puzzle sheet and the key share. A page is measured in
+// millimeters, and a plan on it in squares.
+import markup
+import ./geometry { Point, Position }
+import ./lamps { Socket }
+import ./shop { Shop }
+
+pub const ink = "#26222e"
+pub const faint_ink = "#6b6675"
+
+// The page fits on both A4 and US Letter, with margins of 10 mm.
+pub fn page(title: Str, caption: Str, body: Html) -> Html {
+  """
+    <svg xmlns="http://www.w3.org/2000/svg" width="190mm" height="256mm" viewBox="0 0 190 256" font-family="Helvetica, Arial, sans-serif" fill="{ink}">
+    <title>{title}</title>
+    <rect width="190" height="256" fill="white"/>
+    <text x="4" y="11" font-family="Georgia, serif" font-size="8.5" font-weight="bold">{title}</text>
+    {body}
+    <text x="4" y="254" font-size="2.8" fill="{faint_ink}">{caption}</text>
+    </svg>
+
+    """
+}
+
+pub fn number(value: F64) -> Text { "{(value * 10_000.0).round() / 10_000.0 + 0.0}" }
+
+// SVG's y runs down the page, and the plan's runs up.
+pub fn x_of(position: Position) -> Text { number(position.x) }
+pub fn y_of(position: Position) -> Text { number(F64(shop.height) - position.y) }
+
+pub fn points(corners: [Position]) -> Text {
+  corners.map(corner => "{x_of(corner)},{y_of(corner)}").join(" ")
+}
+
+fn grid_points(corners: [Point]) -> Text { points(corners.map(corner => corner.position())) }
+
+// Where a plan's top left corner is on the page, and how many millimeters wide a square is.
+pub data Frame { left: F64, top: F64, square: F64 }
+
+// Draws the shop, with `marks` on its floor. The outer wall's thickness is hidden under the floor
+// and shelves have no border, so a corner is exactly where a ruler finds it.
+pub fn plan(id: Str, plan: Shop, frame: Frame, floor_color: Str, marks: Html) -> Html {
+  outline = grid_points(plan.outline)
+  var shelves = List<Html>()
+  for shelf in plan.shelves {
+    shelves.push("<polygon class='shelf' points='{grid_points(shelf)}' fill='#8a5a36'/>\n")
+  }
+
+  """
+    <g id="{id}" transform="translate({number(frame.left)} {number(frame.top)}) scale({number(frame.square)})">
+    <polygon points="{outline}" fill="none" stroke="{ink}" stroke-width="0.55" stroke-linejoin="round"/>
+    <polygon class="floor" points="{outline}" fill="{floor_color}"/>
+    {shelves}{marks}</g>
+
+    """
+}
+
+// A socket's letter goes on whichever side is furthest from the walls.
+fn letter_position(plan: Shop, socket: Point) -> Position {
+  center = socket.position()
+  sides = [(0.68, 0.68), (-0.68, 0.68), (0.68, -0.68), (-0.68, -0.68)]
+  places = sides.map(((x, y)) => Position { x: center.x + x, y: center.y + y })
+  places.max_by(place => min(plan.distance_to_walls(place), 1.0)) else panic("there are four sides")
+}
+
+// A ring with a pinpoint at its center to lay the ruler on, and the socket's letter.
+pub fn socket(plan: Shop, socket: Socket, place: Point, fill: Str) -> Html {
+  (center, label) = (place.position(), letter_position(plan, place))
+  """
+    <circle class="socket" cx="{x_of(center)}" cy="{y_of(center)}" r="0.34" fill="{fill}" stroke="{ink}" stroke-width="0.06"/>
+    <circle cx="{x_of(center)}" cy="{y_of(center)}" r="0.07"/>
+    <text x="{x_of(label)}" y="{y_of(label)}" dy="0.3" font-size="0.85" font-weight="bold" text-anchor="middle">{lamps.letter(socket)}</text>
+
+    """
+}
+
+expect number(2.0) == "2" and number(1.0 / 3.0) == "0.3333" and number(-1e-9) == "0"
+expect points([Position { x: 1.5, y: 0.0 }, Position { x: 2.0, y: 26.0 }]) == "1.5,26 2,0"

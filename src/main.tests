@@ -1,0 +1,52 @@
+// These tests run the real main on a simulated machine.
+import server/scenarios { CommandResult, read_file, run_command }
+
+fn with_tool(scene: fn()) {
+  scenarios.run(main, autostart: false, files: [("taken", "")], scene)
+}
+
+fn saved(path: Str) -> Text { read_file(path) else panic("{path} wasn't saved") }
+
+test "saves a sheet with a dozen sockets, and prints the answer" with scenarios {
+  with_tool(() => {
+    expect run_command("--seed 1 --out class/monday") == CommandResult {
+      stdout: "Saved shop-1-4-lamps-puzzle.svg\nShop 1, 4 lamps: the answer is C, G, H and K.\n",
+    }
+
+    page = saved("class/monday/shop-1-4-lamps-puzzle.svg")
+    expect page.count("class=\"socket\"") == 12
+    expect page.contains("Which 4 sockets")
+  })
+}
+
+test "with no seed, it picks one and says which, so that the shop can be made again"
+    with scenarios {
+  with_tool(() => {
+    first = run_command("-l 3")
+    seed = first.stdout.split('-').get(1) else panic("no file was named")
+    expect run_command("-l 3 -s {seed} -o again") == first
+    name = "shop-{seed}-3-lamps-puzzle.svg"
+    expect saved("again/{name}") == saved(name)
+  })
+}
+
+test "a wrong option is refused with 2, and says why" with scenarios {
+  with_tool(() => {
+    (arguments, reason) = each(
+      ("--lamps 2", "has to be 3, 4 or 5"),
+      ("--lamps 6", "has to be 3, 4 or 5"),
+      ("--seed -1", "can't be negative"),
+      ("--seed soon", "--seed"),
+    )
+
+    outcome = run_command(arguments)
+    expect outcome.exit_code == 2 and outcome.stdout == "" and outcome.stderr.contains(reason)
+  })
+}
+
+test "a folder that can't be made is reported with 1" with scenarios {
+  with_tool(() => {
+    outcome = run_command("-s 1 -l 3 -o taken")
+    expect outcome.exit_code == 1 and outcome.stdout == "" and outcome.stderr.contains("taken")
+  })
+}

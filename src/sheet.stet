@@ -1,0 +1,50 @@
+// The pupil's sheet. It's given only the plan, the sockets and a count, so it can't leak the
+// answer.
+import markup
+import ./dots
+import ./drawing { Frame, faint_ink, ink, number }
+import ./geometry { Point }
+import ./shop { Shop }
+
+const frame = Frame { left: 5.0, top: 48.0, square: 6.0 }
+const dot_radius_mm = dots.radius * frame.square
+
+expect dot_radius_mm * 2.0 == 3.0
+
+fn answer_boxes(lamp_count: Int) -> List<Html> {
+  var boxes = List<Html>()
+  for index in 0..lamp_count {
+    boxes.push("""
+      <rect x="{50 + 15 * index}" y="214" width="12" height="12" rx="1.5" fill="none" stroke="{ink}" stroke-width="0.35"/>
+
+      """)
+  }
+
+  boxes
+}
+
+pub fn draw(plan: Shop, sockets: [Point], lamp_count: Int, caption: Str) -> Html {
+  var marks = List<Html>()
+  for socket, place in sockets { marks.push(drawing.socket(plan, socket, place, "white")) }
+
+  body: Html = """
+    <text x="124" y="11" font-size="3.6">Name</text>
+    <path d="M135 11.5H186" stroke="{faint_ink}" stroke-width="0.25"/>
+    <g font-size="4">
+    <text x="4" y="22">This shop has {sockets.size} lamp sockets, but the shopkeeper can afford only {lamp_count} lamps.</text>
+    <text x="4" y="28" font-weight="bold">Which {lamp_count} sockets will light every corner of the floor?</text>
+    <text x="4" y="34">Light goes in straight lines from the center of a socket. Walls and shelves (the solid blocks)</text>
+    <text x="4" y="40">stop it, and it doesn’t bounce. Rule a line from a socket past a corner to see where a shadow falls.</text>
+    </g>
+    {drawing.plan("puzzle", plan, frame, "#fffdf7", "{marks}")}
+    <text x="4" y="221.5" font-size="4.4" font-weight="bold">Put the lamps in</text>
+    {answer_boxes(lamp_count)}
+    <g font-size="3.6">
+    <text x="4" y="235">There is just one answer, and fewer lamps won’t do.</text>
+    <text x="4" y="241">Every wrong choice leaves a dark patch with room for this dot:</text>
+    <circle cx="108" cy="239.8" r="{number(dot_radius_mm)}"/>
+    </g>
+    """
+
+  drawing.page("Light the Whole Shop", caption, body)
+}
