@@ -39,6 +39,15 @@ pub fn Convex.inner_point(self) -> ExactPoint {
   }
 }
 
+// True if some length of the segment runs along an edge.
+pub fn Convex.borders(self, segment: Segment) -> Bool {
+  direction = segment.line.direction()
+  on_line = @corners.filter(corner => segment.line.side(corner.at) == 0)
+  on_line.size == 2
+    and on_line.any(corner => geometry.lead(direction, corner.at, segment.from) > 0)
+    and on_line.any(corner => geometry.lead(direction, corner.at, segment.to) < 0)
+}
+
 // True whenever the segment passes through the inside, and sometimes when it stops just short.
 fn Convex.may_be_crossed_by(self, segment: Segment) -> Bool {
   direction = segment.line.direction()

@@ -20,6 +20,12 @@ test "a segment that only touches, or that points at the polygon from outside, c
   expect areas_after_cut(at(3, 9), at(3, 6)) == [36.0]
 }
 
+test "a segment borders a polygon only if it shares some of an edge" {
+  expect square().borders(Segment.between(at(4, 0), at(9, 0)))
+  expect not square().borders(Segment.between(at(6, 0), at(9, 0)))
+  expect not square().borders(Segment.between(at(-1, 1), at(1, -1)))
+}
+
 test "the parts fill the polygon, and no segment runs inside one" (
   cuts: List<(Small, Small, Small, Small)>,
 ) {

@@ -8,6 +8,10 @@ import ./shop { Shop }
 pub const ink = "#26222e"
 pub const faint_ink = "#6b6675"
 
+// Mid tones, so that darkness beside a wall or a shelf still stands out in a black and white copy.
+const wall_color = "#85808f"
+const shelf_color = "#b07d4f"
+
 // The page fits on both A4 and US Letter, with margins of 10 mm.
 pub fn page(title: Str, caption: Str, body: Html) -> Html {
   """
@@ -43,12 +47,12 @@ pub fn plan(id: Str, plan: Shop, frame: Frame, floor_color: Str, marks: Html) ->
   outline = grid_points(plan.outline)
   var shelves = List<Html>()
   for shelf in plan.shelves {
-    shelves.push("<polygon class='shelf' points='{grid_points(shelf)}' fill='#8a5a36'/>\n")
+    shelves.push("<polygon class='shelf' points='{grid_points(shelf)}' fill='{shelf_color}'/>\n")
   }
 
   """
     <g id="{id}" transform="translate({number(frame.left)} {number(frame.top)}) scale({number(frame.square)})">
-    <polygon points="{outline}" fill="none" stroke="{ink}" stroke-width="0.55" stroke-linejoin="round"/>
+    <polygon points="{outline}" fill="none" stroke="{wall_color}" stroke-width="0.55" stroke-linejoin="round"/>
     <polygon class="floor" points="{outline}" fill="{floor_color}"/>
     {shelves}{marks}</g>
 

@@ -2,6 +2,7 @@
 import cli
 import io
 import markup
+import ./key
 import ./lamps
 import ./maker { LampCount }
 import ./sheet
@@ -35,12 +36,9 @@ fn run(options: Options) {
   puzzle = maker.make(seed, options.lamps)
   caption = "Shop {seed}, {options.lamps} lamps"
   name = "shop-{seed}-{options.lamps}-lamps"
-  division = puzzle.division
-  save(
-    folder,
-    "{name}-puzzle.svg",
-    sheet.draw(division.shop, division.sockets(), puzzle.lamp_count(), caption),
-  )
+  (plan, sockets) = (puzzle.division.shop, puzzle.division.sockets())
+  save(folder, "{name}-puzzle.svg", sheet.draw(plan, sockets, puzzle.lamp_count(), caption))
+  save(folder, "{name}-key.svg", key.draw(puzzle, caption))
   Console.print("{caption}: the answer is {lamps.names(puzzle.answer)}.")
 }
 

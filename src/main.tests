@@ -7,15 +7,21 @@ fn with_tool(scene: fn()) {
 
 fn saved(path: Str) -> Text { read_file(path) else panic("{path} wasn't saved") }
 
-test "saves a sheet with a dozen sockets, and prints the answer" with scenarios {
+test "saves a sheet and a key, and prints the answer" with scenarios {
   with_tool(() => {
     expect run_command("--seed 1 --out class/monday") == CommandResult {
-      stdout: "Saved shop-1-4-lamps-puzzle.svg\nShop 1, 4 lamps: the answer is C, G, H and K.\n",
+      stdout: """
+        Saved shop-1-4-lamps-puzzle.svg
+        Saved shop-1-4-lamps-key.svg
+        Shop 1, 4 lamps: the answer is C, G, H and K.
+
+        """,
     }
 
     page = saved("class/monday/shop-1-4-lamps-puzzle.svg")
     expect page.count("class=\"socket\"") == 12
     expect page.contains("Which 4 sockets")
+    expect saved("class/monday/shop-1-4-lamps-key.svg").contains("The answer: C, G, H and K")
   })
 }
 

@@ -1,0 +1,154 @@
+// The teacher's key: the answer, the most tempting wrong answer, and what each socket reaches.
+import markup
+import ./cover
+import ./division { Piece }
+import ./drawing { Frame, faint_ink, ink, number, x_of, y_of }
+import ./geometry { Position }
+import ./lamps { Lamps, Socket }
+import ./puzzle { Puzzle }
+
+const lamp_colors: List<Text> = ["#f59300", "#1f8fdd", "#e5487f", "#22a565", "#8d5be0"]
+const lamplight = "#fff0b8"
+const darkness = "#0c0828"
+const shade = "#3c3757"
+const alert = "#d6261c"
+
+// Each of the answer's lamps keeps one color all over the page.
+fn color_of(puzzle: Puzzle, socket: Socket) -> Text? {
+  lamps.sockets(puzzle.answer).find(socket).map(rank => lamp_colors[rank])
+}
+
+fn lit_polygon(puzzle: Puzzle, socket: Socket, color: Str, opacity: F64) -> Html {
+  corners = drawing.points(puzzle.division.reaches[socket].outline())
+  "<polygon class='reach' points='{corners}' fill='{color}' fill-opacity='{number(opacity)}'/>\n"
+}
+
+fn line(from: Position, to: Position) -> Text { "M{drawing.points([from, to])}" }
+
+// The sockets with a lamp are marked in full, and the empty ones faintly.
+fn socket_marks(puzzle: Puzzle, chosen: Lamps, color: fn(Socket) -> Text) -> List<Html> {
+  var marks = List<Html>()
+  for socket, place in puzzle.division.sockets() {
+    if lamps.has(chosen, socket) {
+      marks.push(
+        "<g class='lamp'>{drawing.socket(puzzle.division.shop, socket, place, color(socket))}</g>\n"
+      )
+    } else {
+      marks.push(
+        "<g opacity='0.3'>{drawing.socket(puzzle.division.shop, socket, place, "none")}</g>\n"
+      )
+    }
+  }
+
+  marks
+}
+
+// The color fades away from the lamp, since flat tints turn to mud where several overlap.
+fn glow(puzzle: Puzzle, socket: Socket, color: Str) -> Html {
+  reach = puzzle.division.reaches[socket]
+  lamp = reach.lamp.position()
+  edges = reach.shadow_edges().map(edge => line(edge.from.position(), edge.to.position()))
+  """
+    <radialGradient id="glow-{socket}" gradientUnits="userSpaceOnUse" cx="{x_of(lamp)}" cy="{y_of(lamp)}" r="16">
+    <stop stop-color="{color}" stop-opacity="0.7"/>
+    <stop offset="0.3" stop-color="{color}" stop-opacity="0.3"/>
+    <stop offset="1" stop-color="{color}" stop-opacity="0.1"/>
+    </radialGradient>
+    {lit_polygon(puzzle, socket, "url(#glow-{socket})", 1.0)}<path d="{edges.join("")}" stroke="{color}" stroke-width="0.07"/>
+
+    """
+}
+
+fn answer_panel(puzzle: Puzzle) -> Html {
+  var marks = List<Html>()
+  for rank, socket in lamps.sockets(puzzle.answer) {
+    marks.push(glow(puzzle, socket, lamp_colors[rank]))
+  }
+
+  marks.append(socket_marks(puzzle, puzzle.answer, socket => color_of(puzzle, socket) else "white"))
+  frame = Frame { left: 6.0, top: 29.0, square: 3.9 }
+  """
+    <text x="4" y="21" font-size="4.6" font-weight="bold">The answer: {lamps.names(puzzle.answer)}</text>
+    <text x="4" y="26" font-size="3.2">Each color is one lamp’s reach. No other {puzzle.lamp_count()} sockets light it all, and no fewer do.</text>
+    {drawing.plan("answer", puzzle.division.shop, frame, "white", "{marks}")}
+    """
+}
+
+// The ruler lines, from a lamp past a corner, that the darkness ends at.
+fn ruler_lines(puzzle: Puzzle, dark: [Piece]) -> Text {
+  var path = ""
+  for socket in lamps.sockets(puzzle.tempting) {
+    reach = puzzle.division.reaches[socket]
+    for edge in reach.shadow_edges() {
+      if dark.any(piece => piece.shape.borders(edge)) {
+        path.add(line(reach.lamp.position(), edge.to.position()))
+      }
+    }
+  }
+
+  path
+}
+
+// Rounded down, so that a wrong answer is never said to light 100%.
+fn percent_lit(pieces: [Piece], chosen: Lamps) -> Text {
+  floor_area = cover.dark_area(pieces, 0)
+  hundredths = (floor_area - cover.dark_area(pieces, chosen)) * 10_000 / floor_area
+  "{hundredths / 100}.{(hundredths % 100).zero_pad(2)}%"
+}
+
+fn tempting_panel(puzzle: Puzzle) -> Html {
+  pieces = puzzle.division.pieces
+  dark = pieces.filter(piece => not lamps.share_any(piece.lit_by, puzzle.tempting))
+
+  // One path for all the pieces, since separate shapes would show seams.
+  dark_path = dark.map(piece => "M{drawing.points(piece.shape.outline())}Z").join("")
+  center = puzzle.dark_corner.center
+  marks: Html = """
+    <path class="dark" d="{dark_path}" fill="{darkness}"/>
+    <path class="ruler" d="{ruler_lines(puzzle, dark)}" stroke="{alert}" stroke-width="0.07" stroke-dasharray="0.3 0.15"/>
+    <circle class="ring" cx="{x_of(center)}" cy="{y_of(center)}" r="1.25" fill="none" stroke="{alert}" stroke-width="0.14"/>
+    {socket_marks(puzzle, puzzle.tempting, _ => lamp_colors[0])}
+    """
+
+  frame = Frame { left: 6.0, top: 147.5, square: 3.9 }
+  """
+    <text x="4" y="139" font-size="4.6" font-weight="bold">The tempting mistake: {lamps.names(puzzle.tempting)}</text>
+    <text x="4" y="144" font-size="3.2">It lights {percent_lit(pieces, puzzle.tempting)} of the floor, but look in the ring. The dashed lines show why.</text>
+    {drawing.plan("tempting", puzzle.division.shop, frame, lamplight, marks)}
+    """
+}
+
+fn thumbnail(puzzle: Puzzle, socket: Socket) -> Html {
+  lamp = puzzle.division.reaches[socket].lamp.position()
+  color = color_of(puzzle, socket)
+  marks: Html = """
+    {lit_polygon(puzzle, socket, "white", 1.0)}
+    {lit_polygon(puzzle, socket, color else lamplight, if color is none { 1.0 } else { 0.7 })}
+    <circle cx="{x_of(lamp)}" cy="{y_of(lamp)}" r="0.8" fill="{ink}" stroke="white" stroke-width="0.3"/>
+    """
+
+  frame = Frame {
+    left: 131.0 + 29.0 * F64(socket % 2),
+    top: 33.0 + 37.0 * F64(socket / 2),
+    square: 0.9,
+  }
+
+  note = if color is none { "" } else { " is in the answer" }
+  """
+    <text x="{number(frame.left)}" y="{number(frame.top - 1.5)}" font-size="2.8"><tspan font-size="3.8" font-weight="bold">{lamps.letter(socket)}</tspan>{note}</text>
+    {drawing.plan("socket-{lamps.letter(socket)}", puzzle.division.shop, frame, shade, marks)}
+    """
+}
+
+pub fn draw(puzzle: Puzzle, caption: Str) -> Html {
+  thumbnails = List.filled_by(puzzle.division.reaches.size, socket => thumbnail(puzzle, socket))
+  body: Html = """
+    {answer_panel(puzzle)}
+    {tempting_panel(puzzle)}
+    <path d="M128.5 17V251" stroke="{faint_ink}" stroke-width="0.15"/>
+    <text x="131" y="21" font-size="4.6" font-weight="bold">Each socket’s reach</text>
+    {thumbnails}
+    """
+
+  drawing.page("Light the Whole Shop: Key", caption, body)
+}

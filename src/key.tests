@@ -1,0 +1,17 @@
+import ./division { Division }
+import ./samples { at }
+
+// B lights it all, and C leaves 3.6 of the 108 squares dark.
+fn elbow_key() -> Text {
+  draw(Puzzle.of(Division.of(samples.elbow(), [at(2, 11), at(3, 3), at(7, 1)])), "caption").xml()
+}
+
+test "the key names the answer and the tempting mistake, and says how much that lights" {
+  expect elbow_key().contains("The answer: B<")
+  expect elbow_key().contains("The tempting mistake: C<")
+  expect elbow_key().contains("It lights 96.66% of the floor")
+}
+
+test "a ruler line runs from the tempting lamp, past the corner, to the far wall" {
+  expect elbow_key().contains("class=\"ruler\" d=\"M7,25 4.8,14\"")
+}
