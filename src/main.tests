@@ -13,7 +13,7 @@ test "saves a sheet and a key, and prints the answer" with scenarios {
       stdout: """
         Saved shop-1-4-lamps-puzzle.svg
         Saved shop-1-4-lamps-key.svg
-        Shop 1, 4 lamps: the answer is C, G, H and K.
+        Shop 1, 4 lamps: the answer is A, D, H and I.
 
         """,
     }
@@ -21,7 +21,7 @@ test "saves a sheet and a key, and prints the answer" with scenarios {
     page = saved("class/monday/shop-1-4-lamps-puzzle.svg")
     expect page.count("class=\"socket\"") == 12
     expect page.contains("Which 4 sockets")
-    expect saved("class/monday/shop-1-4-lamps-key.svg").contains("The answer: C, G, H and K")
+    expect saved("class/monday/shop-1-4-lamps-key.svg").contains("The answer: A, D, H and I")
   })
 }
 

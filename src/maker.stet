@@ -18,8 +18,9 @@ table furnishing(lamp_count: LampCount) -> (Int, Int) {
   5 => (5, 4)
 }
 
-const min_socket_gap = 3.0  // leaves room for the letters
+const min_socket_gap = 4.0  // spreads them over the floor, and leaves room for the letters
 const min_wall_gap = 1.0
+const nudge = 3.0  // how far a lamp usually moves, in the search for an answer
 
 // The effort spent on one shop, before it's given up for another.
 const answer_moves = 300
@@ -46,8 +47,12 @@ fn socket_places(plan: Shop) -> List<Point> {
 
 fn distance(first: Point, second: Point) -> F64 { first.position().distance_to(second.position()) }
 
+fn elbow_room(place: Point, sockets: [Point]) -> F64 {
+  sockets.map(socket => distance(place, socket)).min() else F64.infinity()
+}
+
 fn free_places(places: [Point], sockets: [Point]) -> List<Point> {
-  places.filter(place => sockets.all(socket => distance(place, socket) >= min_socket_gap))
+  places.filter(place => elbow_room(place, sockets) >= min_socket_gap)
 }
 
 // Moves lamps about, keeping each move that adds no darkness, until they light the whole floor.
@@ -60,7 +65,7 @@ fn plant_answer(edit rng: Rng, plan: Shop, places: [Point], lamp_count: LampCoun
   for _ in 0..answer_moves {
     var others = copy sockets
     moved = others.swap_remove(rng.below(lamp_count))
-    stride = if rng.chance(0.7) { 3.0 } else { F64.infinity() }
+    stride = if rng.chance(0.7) { nudge } else { F64.infinity() }
     nearby = free_places(places, others).filter(place => distance(place, moved) <= stride)
     trial = Division.of(plan, others + [try rng.choice(nearby)])
     dark = cover.dark_area(trial.pieces, every_lamp)
@@ -102,9 +107,14 @@ fn giveaways(puzzle: Puzzle) -> Int {
 
 // Tries a few sockets that keep the puzzle fair, and adds the one that makes it hardest.
 fn with_decoy(edit rng: Rng, puzzle: Puzzle, places: [Point], lamp_count: LampCount) -> Puzzle? {
-  free = free_places(places, puzzle.division.sockets())
+  sockets = puzzle.division.sockets()
+  free = free_places(places, sockets)
+
+  // The emptiest places go first. Otherwise decoys huddle, and a lone socket is plainly an answer.
+  tries =
+    rng.sample(free, min(free.size, decoy_tries)).sorted_by(place => -elbow_room(place, sockets))
   var options = List<Puzzle>()
-  for place in rng.sample(free, min(free.size, decoy_tries)) {
+  for place in tries {
     options.push(fair_puzzle(puzzle.division.with_socket(place), lamp_count) else continue)
     if options.size == decoys_compared { break }
   }

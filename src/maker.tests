@@ -34,7 +34,7 @@ test "a dozen sockets stand apart, and are lettered from left to right" {
   sockets = make(each(3, 4), 3).division.sockets()
   expect sockets.size == 12
   expect sockets.map(socket => socket.x).is_sorted()
-  expect sockets.all(socket => sockets.count(other => distance(socket, other) < 3.0) == 1)
+  expect sockets.all(socket => sockets.count(other => distance(socket, other) < 4.0) == 1)
 }
 
 test "a seed always gives the same puzzle" {
