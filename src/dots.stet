@@ -68,19 +68,20 @@ pub fn find_telltale_dots(division: Division) -> List<Dot>? {
 
   // The hardest case for a piece is that every socket which can't light it has a lamp. A dot that
   // stays dark then serves for all the others, so starting with the worst lit needs the fewest.
-  pieces = division.pieces.sorted_by(piece => lamps.count(piece.lit_by))
+  lightings = division.pieces.map(piece => piece.lit_by).sorted_by(set => lamps.count(set))
   var dots = List<Dot>()
-  for index, piece in pieces {
-    invariant every done in pieces[..index] {
-      any dot in dots { lamps.is_subset(dot.lit_by, done.lit_by) }
+  for index, lit_by in lightings {
+    invariant every done in lightings[..index] {
+      any dot in dots { lamps.is_subset(dot.lit_by, done) }
     }
 
-    if dots.any(dot => lamps.is_subset(dot.lit_by, piece.lit_by)) { continue }
-    found = try find_dark_dot(division, lamps.all_but(piece.lit_by))
-    prove lamps.is_subset(found.lit_by, piece.lit_by)
+    if dots.any(dot => lamps.is_subset(dot.lit_by, lit_by)) { continue }
+    found = try find_dark_dot(division, lamps.all_but(lit_by))
+    prove lamps.is_subset(found.lit_by, lit_by)
     dots.push(found)
   }
 
+  prove every piece in division.pieces { lightings.has(piece.lit_by) }
   prove every piece in division.pieces {
     any dot in dots { lamps.is_subset(dot.lit_by, piece.lit_by) }
   }
