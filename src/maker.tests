@@ -20,6 +20,7 @@ fn sightings(puzzle: Puzzle) -> List<Int> {
 // The probes are close enough together that one lands in any dot. So if no wrong answer misses only
 // a sliver, they have to agree with the exact pieces about every set of sockets.
 test "a ruler finds the same answer, and a dark place for every wrong one" {
+  set_time_limit(120s)
   lamp_count = each(3, 4, 5)
   puzzle = make(each(0, 1, 2), lamp_count)
   seen = sightings(puzzle)

@@ -13,12 +13,23 @@ fn is_outside_hall(corner: Point) -> Bool {
   not (margin <= corner.x <= shop.width - margin and margin <= corner.y <= shop.height - margin)
 }
 
+fn alcove_count(plan: Shop) -> Int {
+  outer_wall = shop.walls_around(plan.outline)
+  outer_wall.count(wall => not is_outside_hall(wall.from) and is_outside_hall(wall.to))
+}
+
 expect lay(points([(0, 0), (3, 1)]), at(10, 10), at(0, 1)) == points([(10, 10), (9, 13)])
 
 test "a shop has the alcoves and shelves that were asked for" (seed: u32) {
   plan = first_shop(seed)
   expect plan.shelves.size == 3
-  expect plan.walls.count(wall => not is_outside_hall(wall.from) and is_outside_hall(wall.to)) == 4
+  expect alcove_count(plan) == 4
+}
+
+test "a shelf may reach into an alcove" {
+  plan = first_shop(1330043390)
+  expect plan.shelves.any(shelf => shelf.any(corner => is_outside_hall(corner)))
+  expect alcove_count(plan) == 4
 }
 
 test "there's an aisle all around each shelf" (seed: u32) {
