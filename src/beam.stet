@@ -85,14 +85,6 @@ proof fn fence_keeps_apart(
   on_wall = s * side(fence, wall.from.x, wall.from.y, 1) + t * side(fence, wall.to.x, wall.to.y, 1)
   prove in_beam > 0
   prove on_wall <= 0
-  prove in_beam == side(
-    fence,
-    i * p.x + j * q.x + k * r.x,
-    i * p.y + j * q.y + k * r.y,
-    i * p.scale + j * q.scale + k * r.scale,
-  )
-  prove on_wall
-    == side(fence, s * wall.from.x + t * wall.to.x, s * wall.from.y + t * wall.to.y, s + t)
 }
 
 fn Beam.is_fenced_from(self, wall: Wall, fence: Line) -> Bool {

@@ -76,20 +76,12 @@ pub fn find_telltale_dots(division: Division) -> List<Dot>? {
     }
 
     if dots.any(dot => lamps.is_subset(dot.lit_by, lit_by)) { continue }
-    found = try find_dark_dot(division, lamps.all_but(lit_by))
-    prove lamps.is_subset(found.lit_by, lit_by)
-    dots.push(found)
+    dots.push(try find_dark_dot(division, lamps.all_but(lit_by)))
   }
 
-  prove every piece in division.pieces { lightings.has(piece.lit_by) }
+  // So lamps that all miss a piece also miss that piece's dot.
   prove every piece in division.pieces {
     any dot in dots { lamps.is_subset(dot.lit_by, piece.lit_by) }
-  }
-
-  prove every part: Lamps, whole: Lamps, chosen: Lamps {
-    if lamps.is_subset(part, whole) and lamps.share_any(part, chosen) {
-      lamps.share_any(whole, chosen)
-    }
   }
 
   dots

@@ -36,5 +36,4 @@ pub proof fn nobody_is_marked_wrong_unfairly(puzzle: Puzzle, chosen: Lamps) {
   claim any dot in puzzle.telltales { not lamps.share_any(dot.lit_by, chosen) }
 
   prove not cover.lights_all(puzzle.division.pieces, chosen)
-  prove any piece in puzzle.division.pieces { not lamps.share_any(piece.lit_by, chosen) }
 }
