@@ -36,6 +36,7 @@ polygon. It's proved that this check can't pass a triangle with a wall in it.
 - That the polygons hold all of the light, that the pieces fill the floor and are marked with the
   right sockets, and that areas and dots are measured correctly. The tests compare these with a
   plain model of a ruler, and with figures worked out by hand.
+- Counting the lamps in a set, which is tried on all 4,096.
 - That the pages show what was worked out. test/pages.py reads the saved pictures, and solves the
   puzzle again from the shadows of the walls.
 - That the search ends. The slowest of 1,500 puzzles took 4 seconds.
