@@ -8,10 +8,25 @@ pub type Socket = Int where 0 <= it < socket_count
 // The sockets that have a lamp in them, with one bit for each.
 pub type Lamps = Int where 0 <= it < set_count
 
-pub fn only(socket: Socket) -> Lamps { 1 << socket }
-pub fn all_but(lamps: Lamps) -> Lamps { lamps ^ (set_count - 1) }
 pub fn has(lamps: Lamps, socket: Socket) -> Bool { (lamps >> socket) & 1 == 1 }
-pub fn count(lamps: Lamps) -> Int { Int(u16(lamps).count_ones()) }
+
+pub fn only(socket: Socket) -> Lamps {
+  claim every other in 0..socket_count { has(result, other) == (other == socket) }
+
+  1 << socket
+}
+
+pub fn all_but(lamps: Lamps) -> Lamps {
+  claim every socket in 0..socket_count { has(result, socket) != has(lamps, socket) }
+
+  lamps ^ (set_count - 1)
+}
+
+pub fn count(lamps: Lamps) -> Int {
+  claim result == range_list(0, socket_count).count(socket => has(lamps, socket))
+
+  Int(u16(lamps).count_ones())
+}
 
 pub fn share_any(first: Lamps, second: Lamps) -> Bool {
   claim result == any socket in 0..socket_count { has(first, socket) and has(second, socket) }
@@ -22,8 +37,14 @@ pub fn share_any(first: Lamps, second: Lamps) -> Bool {
 pub fn is_subset(part: Lamps, whole: Lamps) -> Bool { part & whole == part }
 
 pub fn sockets(lamps: Lamps) -> List<Socket> {
+  claim result.size == count(lamps)
+  claim every socket in 0..socket_count { result.has(socket) == has(lamps, socket) }
+
   var found = List<Socket>()
   for socket in 0..socket_count {
+    // Without this, the proof takes a long search.
+    invariant found.size == range_list(0, socket).count(done => has(lamps, done))
+
     if has(lamps, socket) { found.push(socket) }
   }
 
