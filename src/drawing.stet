@@ -12,6 +12,8 @@ pub const faint_ink = "#6b6675"
 const wall_color = "#85808f"
 const shelf_color = "#b07d4f"
 
+pub fn caption(seed: Int, lamp_count: Int) -> Text { "Shop {seed}, {lamp_count} lamps" }
+
 // The page fits on both A4 and US Letter, with margins of 10 mm.
 pub fn page(title: Str, caption: Str, body: Html) -> Html {
   """

@@ -2,6 +2,7 @@
 import cli
 import io
 import markup
+import ./drawing
 import ./key
 import ./lamps
 import ./maker { LampCount }
@@ -29,15 +30,25 @@ fn save(folder: Path, name: Str, page: Html) {
 }
 
 fn run(options: Options) {
+  // Both pages are drawn from the one puzzle that was made. The sheet gets its shop and its
+  // sockets, and otherwise only the two numbers that it was made from.
+  claim maker.make.calls.size <= 1
+  claim before key.draw(drawn, _) { last maker.make returned made and identical(drawn, made) }
+  claim before sheet.draw(plan, sockets, lamp_count, seed) {
+    last maker.make(seed, lamp_count) returned made
+      and identical(plan, made.division.shop)
+      and sockets == made.division.reaches.map(reach => reach.lamp)
+  }
+
   folder: Path = options.out?.path() else "."
   io.make_folders(folder)
 
   seed = options.seed else Random.below(fresh_seeds)
   puzzle = maker.make(seed, options.lamps)
-  caption = "Shop {seed}, {options.lamps} lamps"
+  caption = drawing.caption(seed, options.lamps)
   name = "shop-{seed}-{options.lamps}-lamps"
   (plan, sockets) = (puzzle.division.shop, puzzle.division.sockets())
-  save(folder, "{name}-puzzle.svg", sheet.draw(plan, sockets, puzzle.lamp_count(), caption))
+  save(folder, "{name}-puzzle.svg", sheet.draw(plan, sockets, options.lamps, seed))
   save(folder, "{name}-key.svg", key.draw(puzzle, caption))
   Console.print("{caption}: the answer is {lamps.names(puzzle.answer)}.")
 }

@@ -20,7 +20,7 @@ test "saves a sheet and a key, and prints the answer" with scenarios {
 
     page = saved("class/monday/shop-1-4-lamps-puzzle.svg")
     expect page.count("class=\"socket\"") == 12
-    expect page.contains("Which 4 sockets")
+    expect page.contains("Which 4 sockets") and page.contains(">Shop 1, 4 lamps</text>")
     expect saved("class/monday/shop-1-4-lamps-key.svg").contains("The answer: A, D, H and I")
   })
 }

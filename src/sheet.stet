@@ -1,5 +1,5 @@
-// The pupil's sheet. It's given only the plan, the sockets and a count, so it can't leak the
-// answer.
+// The pupil's sheet. It's given only the plan, the sockets and two numbers, and no text, so it
+// can't be handed the answer to print.
 import markup
 import ./dots
 import ./drawing { Frame, faint_ink, ink, number }
@@ -23,7 +23,7 @@ fn answer_boxes(lamp_count: Int) -> List<Html> {
   boxes
 }
 
-pub fn draw(plan: Shop, sockets: [Point], lamp_count: Int, caption: Str) -> Html {
+pub fn draw(plan: Shop, sockets: [Point], lamp_count: Int, seed: Int) -> Html {
   var marks = List<Html>()
   for socket, place in sockets { marks.push(drawing.socket(plan, socket, place, "white")) }
 
@@ -46,5 +46,5 @@ pub fn draw(plan: Shop, sockets: [Point], lamp_count: Int, caption: Str) -> Html
     </g>
     """
 
-  drawing.page("Light the Whole Shop", caption, body)
+  drawing.page("Light the Whole Shop", drawing.caption(seed, lamp_count), body)
 }

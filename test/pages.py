@@ -98,7 +98,7 @@ def rings_of(panel):
 
 
 def sockets_of(element):
-    letters = [each.text for each in element.iter() if each.tag.endswith("}text")]
+    letters = words_of(element)
     centers = [(int(each.get("cx")), int(each.get("cy"))) for each in find(element, "socket")]
     assert len(letters) == len(centers)
     return dict(zip(letters, centers))
@@ -106,6 +106,58 @@ def sockets_of(element):
 
 def lamps_of(panel):
     return [letter for lamp in find(panel, "lamp") for letter in sockets_of(lamp)]
+
+
+def tagged(element, tag):
+    return [each for each in element.iter() if each.tag.endswith("}" + tag)]
+
+
+def words_of(element):
+    return ["".join(each.itertext()) for each in tagged(element, "text")]
+
+
+def frame_of(page, panel):
+    """A plan's left and top, and the width of its squares, in millimeters on paper."""
+    assert (page.get("width"), page.get("height")) == ("190mm", "256mm")
+    assert page.get("viewBox") == "0 0 190 256"
+    assert panel in page and "transform" not in page.attrib
+    assert not any("transform" in each.attrib for part in panel for each in part.iter())
+    placing = re.fullmatch(r"translate\((\S+) (\S+)\) scale\((\S+)\)", panel.get("transform"))
+    left, top, square = map(float, placing.groups())
+    assert 0 <= left <= 190 - 30 * square and 0 <= top <= 256 - 26 * square
+    return left, top, square
+
+
+def check_sheet(page, seed, count):
+    [plan] = find(page, "puzzle")
+
+    # These are all of its words, so the answer isn't among them.
+    assert "".join(page.itertext()).split() == f"""
+        Light the Whole Shop  Light the Whole Shop  Name
+        This shop has 12 lamp sockets, but the shopkeeper can afford only {count} lamps.
+        Which {count} sockets will light every corner of the floor?
+        Light goes in straight lines from the center of a socket. Walls and shelves (the solid
+        blocks) stop it, and it doesn’t bounce. Rule a line from a socket past a corner to see
+        where a shadow falls.
+        A B C D E F G H I J K L
+        Put the lamps in
+        There is just one answer, and fewer lamps won’t do.
+        Every wrong choice leaves a dark patch with room for this dot:
+        Shop {seed}, {count} lamps""".split()
+
+    # Besides the walls, the plan has three marks for each socket, which differ only in place.
+    marks = [each for each in plan if not each.tag.endswith("}polygon")]
+    assert len(plan) - len(marks) == 1 + len(rings_of(plan))
+    looks = [{k: v for k, v in each.items() if k not in ("x", "y", "cx", "cy")} for each in marks]
+    assert looks == looks[:3] * 12
+
+    boxes = [each for each in tagged(page, "rect") if each.get("fill") == "none"]
+    assert len(boxes) == len({each.get("x") for each in boxes}) == count
+
+    # The dot that fits in every dark patch is half a square across, and 3 mm on paper.
+    [dot] = [each for each in tagged(page, "circle") if each not in marks]
+    assert dot in page[-2] and "transform" not in {**dot.attrib, **page[-2].attrib}
+    assert 2 * float(dot.get("r")) == frame_of(page, plan)[2] / 2 == 3
 
 
 def check(seed, count):
@@ -119,6 +171,8 @@ def check(seed, count):
     walls = [edge for ring in rings for edge in edges(ring)]
     floor = floor_strips(walls)
     floor_area = sum(map(area, floor))
+
+    check_sheet(page, seed, count)
 
     # The pages show the same shop, and every socket on the sheet looks alike.
     assert list(sockets) == list("ABCDEFGHIJKL")

@@ -1,0 +1,16 @@
+import ./samples { at }
+
+fn elbow_sheet(lamp_count: Int) -> Text {
+  draw(samples.elbow(), [at(2, 11), at(3, 3), at(7, 1)], lamp_count, 7).xml()
+}
+
+test "there's a box for each lamp" {
+  lamp_count = each(3, 4, 5)
+  expect elbow_sheet(lamp_count).count(`width="12" height="12"`) == lamp_count
+}
+
+test "the sample dot is 3 mm across, which is half a square of the plan" {
+  expect elbow_sheet(3).contains(`width="190mm" height="256mm" viewBox="0 0 190 256"`)
+  expect elbow_sheet(3).contains(`<g id="puzzle" transform="translate(5 48) scale(6)">`)
+  expect elbow_sheet(3).contains(`r="1.5"`)
+}
