@@ -15,3 +15,8 @@ test "the key names the answer and the tempting mistake, and says how much that 
 test "a ruler line runs from the tempting lamp, past the corner, to the far wall" {
   expect elbow_key().contains("class=\"ruler\" d=\"M7,25 4.8,14\"")
 }
+
+test "only the answer's small plan is said to be in the answer" {
+  expect elbow_key().count("is in the answer") == 1
+  expect elbow_key().contains(">B</tspan> is in the answer")
+}

@@ -5,6 +5,7 @@ The program works out what each lamp lights. This goes the other way, and works 
 each wall, in exact fractions. Give it seeds as arguments to check other shops.
 """
 import itertools
+import math
 import os
 import re
 import subprocess
@@ -160,6 +161,59 @@ def check_sheet(page, seed, count):
     assert 2 * float(dot.get("r")) == frame_of(page, plan)[2] / 2 == 3
 
 
+def brightness(color):
+    digits = "ffffff" if color == "white" else re.fullmatch("#(.{6})", color)[1]
+    red, green, blue = bytes.fromhex(digits)
+    return (0.2126 * red + 0.7152 * green + 0.0722 * blue) / 255
+
+
+def layers_of(panel):
+    """The filled shapes, from the bottom up, without the small marks on the sockets."""
+    layers = []
+    for each in panel:
+        if each.get("fill", "none") == "none" or float(each.get("r", 9)) < 1:
+            continue
+        parts = [points(part, float) for part in each.get("points", each.get("d")).split("Z")]
+        opacity = float(each.get("fill-opacity", 1)) * float(each.get("opacity", 1))
+        layers.append((parts, brightness(each.get("fill")), opacity))
+    return layers
+
+
+def paint_at(layers, point):
+    """How bright the point is in a black and white copy, from 0 to 1."""
+    paint = 1
+    for parts, shade, opacity in layers:
+        if any(holds(part, point) for part in parts):
+            paint += (shade - paint) * opacity
+    return paint
+
+
+def check_paint(panel, is_lit, probes):
+    """What's lit is painted light, and what isn't is painted dark."""
+    layers = layers_of(panel)
+    for probe in probes:
+        nearby = [(probe[0] + x, probe[1] + y) for x in (-2e-4, 2e-4) for y in (-2e-4, 2e-4)]
+        paint = paint_at(layers, probe)
+        is_right = paint > 0.55 if is_lit(probe) else paint < 0.25
+        assert is_right or len(set(map(is_lit, nearby))) == 2, (panel.get("id"), probe)
+
+
+def check_small_plan(key, letter, lamp, rings, is_in_answer):
+    [plan] = find(key, f"socket-{letter}")
+    [mark] = tagged(plan, "circle")
+    assert rings_of(plan) == rings and (int(mark.get("cx")), int(mark.get("cy"))) == lamp
+
+    # Its label is the one that stands just above it.
+    left, top, _ = frame_of(key, plan)
+    texts = [each for each in key if each.tag.endswith("}text") and float(each.get("x")) == left]
+    [label] = [each for each in texts if 0 < top - float(each.get("y")) < 4]
+    assert words_of(label) == [f"{letter} is in the answer" if is_in_answer else letter]
+
+
+def names(letters):
+    return ", ".join(letters[:-1]) + " and " + letters[-1]
+
+
 def check(seed, count):
     command = [os.environ["PROGRAM"], "--seed", str(seed), "--lamps", str(count)]
     printed = subprocess.run(command, check=True, capture_output=True, text=True).stdout
@@ -194,12 +248,20 @@ def check(seed, count):
         assert abs(floor_area - sum(map(area, left_dark(floor, walls, [lamp]))) - area(reach)) < 0.01
         lamp_shadows = shadows(walls, lamp)
         lit[letter] = {probe for probe in probes if not is_hidden(lamp_shadows, probe)}
+        check_small_plan(key, letter, lamp, rings, letter in answer)
+        check_paint(thumbnail, lambda probe: not is_hidden(lamp_shadows, probe), probes[::37])
         # The picture's corners are rounded, so a probe right at an edge may fall either way.
         for probe in lit[letter] ^ {probe for probe in probes if holds(reach, probe)}:
             nearby = [(probe[0] + x, probe[1] + y) for x in (-2e-4, 2e-4) for y in (-2e-4, 2e-4)]
             assert len({is_hidden(lamp_shadows, each) for each in nearby}) == 2
     shaded = [points(each.get("points"), float) for each in find(right, "reach")]
     assert shaded == [reaches[letter] for letter in answer]
+
+    # Each of the answer's lamps has a color of its own, and its reach glows in that color.
+    colors = [find(lamp, "socket")[0].get("fill") for lamp in find(right, "lamp")]
+    glows = [find(right, each.get("fill")[len("url(#"):-1])[0] for each in find(right, "reach")]
+    assert len(set(colors)) == count
+    assert [{stop.get("stop-color") for stop in glow} for glow in glows] == [{c} for c in colors]
 
     # No other set of that size lights everything, and so no smaller one does.
     for chosen in itertools.combinations(sockets, count):
@@ -214,6 +276,25 @@ def check(seed, count):
     [ring] = find(wrong, "ring")
     center = (float(ring.get("cx")) + 1e-3, float(ring.get("cy")) + 2e-3)
     assert any(holds(part, center) for part in dark) and any(holds(part, center) for part in drawn)
+
+    # A dot at the ring's center is on the floor and dark, and it shows against what's lit.
+    x, y = float(ring.get("cx")), float(ring.get("cy"))
+    dot = [(x + 0.2499 * math.cos(step), y + 0.2499 * math.sin(step)) for step in range(1, 89)]
+    assert all(sum(holds(each, probe) for each in rings) == 1 for probe in dot)
+    assert all(any(holds(part, probe) for part in dark) for probe in dot)
+    cast = [shadows(walls, lamp) for lamp in tempting]
+    check_paint(wrong, lambda probe: not all(is_hidden(c, probe) for c in cast), dot + probes[::7])
+    assert ring.get("fill") == "none" and brightness(ring.get("stroke")) < 0.55
+
+    # The key's words agree with its pictures.
+    words = words_of(key)
+    assert f"The answer: {names(answer)}" in words
+    assert f"The tempting mistake: {names(lamps_of(wrong))}" in words
+    assert f"Shop {seed}, {count} lamps" in words
+    assert re.findall(r"No other (\d+) sockets", " ".join(words)) == [str(count)]
+    [percent] = re.findall(r"It lights (\S+)% of the floor", " ".join(words))
+    lit_percent = 100 * (1 - sum(map(area, dark)) / floor_area)
+    assert -1e-4 < lit_percent - Fraction(percent) < 0.0101
 
 
 for seed in sys.argv[1:] or [2**63 - 1]:
