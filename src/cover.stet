@@ -53,7 +53,13 @@ pub fn find_answer(pieces: [Piece]) -> Lamps? {
   if rival is none { best } else { none }
 }
 
+pub spec fn area_missed(pieces: [Piece], chosen: Lamps) -> Int {
+  pieces.filter(piece => not lamps.share_any(piece.lit_by, chosen)).sum(piece => piece.area)
+}
+
 pub fn dark_area(pieces: [Piece], chosen: Lamps) -> Int {
+  claim result == area_missed(pieces, chosen)
+
   pieces.sum(piece => if lamps.share_any(piece.lit_by, chosen) { 0 } else { Int(piece.area) })
 }
 
@@ -65,7 +71,7 @@ pub fn is_wrong_answer(pieces: [Piece], chosen: Lamps, lamp_count: Int) -> Bool 
 pub spec fn is_most_tempting(pieces: [Piece], tempting: Lamps, lamp_count: Int) -> Bool {
   is_wrong_answer(pieces, tempting, lamp_count) and every other in 0..set_count {
     if is_wrong_answer(pieces, other, lamp_count) {
-      dark_area(pieces, other) >= dark_area(pieces, tempting)
+      area_missed(pieces, other) >= area_missed(pieces, tempting)
     }
   }
 }
@@ -80,12 +86,12 @@ pub fn find_most_tempting(pieces: [Piece], lamp_count: Int) -> Lamps? {
   var best: Lamps? = none, least_dark = 0
   for chosen in 0..set_count {
     invariant if best is some(tempting) {
-      is_wrong_answer(pieces, tempting, lamp_count) and least_dark == dark_area(pieces, tempting)
+      is_wrong_answer(pieces, tempting, lamp_count) and least_dark == area_missed(pieces, tempting)
     }
 
     invariant every other in 0..chosen {
       if is_wrong_answer(pieces, other, lamp_count) {
-        best is not none and dark_area(pieces, other) >= least_dark
+        best is not none and area_missed(pieces, other) >= least_dark
       }
     }
 

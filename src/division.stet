@@ -25,6 +25,8 @@ pub type Division {
 }
 
 pub fn Division.of(shop: Shop, sockets: [Point]) -> Division {
+  claim result.reaches.size == sockets.size
+
   pieces = shop.floor().map(shape => Piece.of(shape, 0))
   var division = Division { shop, reaches: [], pieces }
   for socket in sockets { division = division.with_socket(socket) }
@@ -34,6 +36,8 @@ pub fn Division.of(shop: Shop, sockets: [Point]) -> Division {
 // Divides the pieces further, by what one more socket reaches.
 pub fn Division.with_socket(self, socket: Point) -> Division {
   require @reaches.size < lamps.socket_count
+
+  claim result.reaches.size == @reaches.size + 1
 
   reach = Reach.of(@shop, socket)
   edges = reach.shadow_edges()

@@ -3,7 +3,7 @@ import random { Rng }
 import ./cover
 import ./division { Division }
 import ./geometry { Point }
-import ./lamps
+import ./lamps { Socket }
 import ./puzzle { Puzzle }
 import ./rooms
 import ./shop { Shop }
@@ -57,12 +57,16 @@ fn free_places(places: [Point], sockets: [Point]) -> List<Point> {
 
 // Moves lamps about, keeping each move that adds no darkness, until they light the whole floor.
 fn plant_answer(edit rng: Rng, plan: Shop, places: [Point], lamp_count: LampCount) -> Puzzle? {
+  claim if result is some(planted) { planted.division.reaches.size == lamp_count }
+
   var sockets = List<Point>()
   for _ in 0..lamp_count { sockets.push(try rng.choice(free_places(places, sockets))) }
 
   every_lamp = lamps.all_but(0)
   var least_dark = Int.max_value()
   for _ in 0..answer_moves {
+    invariant sockets.size == lamp_count
+
     var others = copy sockets
     moved = others.swap_remove(rng.below(lamp_count))
     stride = if rng.chance(0.7) { nudge } else { F64.infinity() }
@@ -80,17 +84,43 @@ fn plant_answer(edit rng: Rng, plan: Shop, places: [Point], lamp_count: LampCoun
 
 fn fair_puzzle(division: Division, lamp_count: LampCount) -> Puzzle? {
   claim if result is some(found) { found.lamp_count() == lamp_count }
+  claim if result is some(found) { found.division.reaches.size == division.reaches.size }
 
   puzzle = Puzzle.of(division) catch _ { return none }
   if puzzle.lamp_count() == lamp_count { puzzle } else { none }
 }
 
+// A wrong answer, with as many lamps as the right one, that lights over 99% of the floor.
+spec fn is_near_miss(puzzle: Puzzle, chosen: Int) -> Bool {
+  pieces = puzzle.division.pieces
+  0 <= chosen < lamps.set_count
+    and cover.is_wrong_answer(pieces, chosen, lamps.count(puzzle.answer))
+    and cover.area_missed(pieces, chosen) * 100 < cover.area_missed(pieces, 0)
+}
+
+// There's no place that only this socket lights.
+spec fn takes_thought(puzzle: Puzzle, socket: Socket) -> Bool {
+  every piece in puzzle.division.pieces { piece.lit_by != lamps.only(socket) }
+}
+
+// What NOTES.md promises of every puzzle.
+spec fn is_hard_enough(puzzle: Puzzle) -> Bool {
+  lamps.sockets(puzzle.answer).count(socket => takes_thought(puzzle, socket)) >= 2
+    and range_list(0, lamps.set_count).count(chosen => is_near_miss(puzzle, chosen)) >= 5
+}
+
 // Counts the wrong answers, with as many lamps as the right one, that look right at a glance.
 fn near_misses(puzzle: Puzzle) -> Int {
+  claim if puzzle.division.reaches.size == 12 {
+    result == range_list(0, lamps.set_count).count(chosen => is_near_miss(puzzle, chosen))
+  }
+
   pieces = puzzle.division.pieces
   floor_area = cover.dark_area(pieces, 0)
   var found = 0
   for chosen in 0..1 << puzzle.division.reaches.size {
+    invariant found == range_list(0, chosen).count(done => is_near_miss(puzzle, done))
+
     if not cover.is_wrong_answer(pieces, chosen, puzzle.lamp_count()) { continue }
     if cover.dark_area(pieces, chosen) * 100 < floor_area * near_miss_percent { found += 1 }
   }
@@ -100,6 +130,8 @@ fn near_misses(puzzle: Puzzle) -> Int {
 
 // Counts the sockets that give themselves away, by being the only one to light some place.
 fn giveaways(puzzle: Puzzle) -> Int {
+  claim result == lamps.sockets(puzzle.answer).count(socket => not takes_thought(puzzle, socket))
+
   lamps.sockets(puzzle.answer).count(socket => {
     puzzle.division.pieces.any(piece => piece.lit_by == lamps.only(socket))
   })
@@ -107,6 +139,10 @@ fn giveaways(puzzle: Puzzle) -> Int {
 
 // Tries a few sockets that keep the puzzle fair, and adds the one that makes it hardest.
 fn with_decoy(edit rng: Rng, puzzle: Puzzle, places: [Point], lamp_count: LampCount) -> Puzzle? {
+  claim if result is some(more) {
+    more.division.reaches.size == puzzle.division.reaches.size + 1
+  }
+
   sockets = puzzle.division.sockets()
   free = free_places(places, sockets)
 
@@ -115,6 +151,10 @@ fn with_decoy(edit rng: Rng, puzzle: Puzzle, places: [Point], lamp_count: LampCo
     rng.sample(free, min(free.size, decoy_tries)).sorted_by(place => -elbow_room(place, sockets))
   var options = List<Puzzle>()
   for place in tries {
+    invariant every option in options {
+      option.division.reaches.size == puzzle.division.reaches.size + 1
+    }
+
     options.push(fair_puzzle(puzzle.division.with_socket(place), lamp_count) else continue)
     if options.size == decoys_compared { break }
   }
@@ -124,28 +164,37 @@ fn with_decoy(edit rng: Rng, puzzle: Puzzle, places: [Point], lamp_count: LampCo
 
 // A giveaway is a good way in for a pupil, but at least two of the lamps have to take some thought.
 fn is_worth_setting(puzzle: Puzzle) -> Bool {
+  claim if puzzle.division.reaches.size == 12 { result == is_hard_enough(puzzle) }
+
   puzzle.lamp_count() - giveaways(puzzle) >= 2 and near_misses(puzzle) >= min_near_misses
 }
 
 fn attempt(edit rng: Rng, lamp_count: LampCount) -> Puzzle? {
+  claim if result is some(found) {
+    found.lamp_count() == lamp_count and found.division.reaches.size == 12 and is_hard_enough(found)
+  }
+
   (alcove_count, shelf_count) = furnishing(lamp_count)
   plan = try rooms.propose(edit rng, alcove_count, shelf_count)
   places = socket_places(plan)
   var puzzle = try plant_answer(edit rng, plan, places, lamp_count)
-  for _ in lamp_count..lamps.socket_count {
+  for placed in lamp_count..lamps.socket_count {
+    invariant puzzle.division.reaches.size == placed
+
     puzzle = try with_decoy(edit rng, puzzle, places, lamp_count)
   }
 
-  if not is_worth_setting(puzzle) { return none }
-
   // The answer was placed first. Lettering the sockets from left to right hides that.
   sockets = puzzle.division.sockets().sorted_by(socket => (socket.x, -socket.y))
-  fair_puzzle(Division.of(plan, sockets), lamp_count)
+  lettered = try fair_puzzle(Division.of(plan, sockets), lamp_count)
+  if is_worth_setting(lettered) { lettered } else { none }
 }
 
 // Tries rooms until one makes a good puzzle. The same seed and count always give the same one.
 pub fn make(seed: Int, lamp_count: LampCount) -> Puzzle {
   claim result.lamp_count() == lamp_count
+  claim result.division.reaches.size == 12
+  claim is_hard_enough(result)
 
   var rng = random.stream(seed, lamp_count)
   loop {

@@ -1,4 +1,5 @@
 import ./model
+import ./samples { at }
 
 // The distinct sets of sockets that light some probe, found with a ruler alone.
 fn sightings(puzzle: Puzzle) -> List<Int> {
@@ -38,7 +39,25 @@ test "a dozen sockets stand apart, and are lettered from left to right" {
   expect sockets.all(socket => sockets.count(other => distance(socket, other) < 4.0) == 1)
 }
 
+test "a socket may stand a square from a wall, and no nearer" {
+  // The slanted wall passes 0.71 from (7, 8), and 1.41 from (7, 7).
+  plan = samples.shop_of(samples.ring([(0, 0), (12, 0), (12, 4), (4, 12), (0, 12)]))
+  places = socket_places(plan)
+  expect places.has(at(1, 1)) and places.has(at(7, 7))
+  expect not places.has(at(7, 8)) and not places.has(at(0, 5)) and not places.has(at(11, 11))
+}
+
 test "a seed always gives the same puzzle" {
   expect make(5, 3).division.sockets() == make(5, 3).division.sockets()
   expect make(5, 3).division.sockets() != make(6, 3).division.sockets()
+}
+
+test "a puzzle is worth setting with five near misses and two lamps that take thought, and no fewer" {
+  (letters, giveaway_count, near_miss_count, is_worth_it) =
+    each(("ABDEGHIL", 2, 5, true), ("ABDGHIL", 2, 4, false), ("ADFGHIJKL", 3, 7, false))
+
+  puzzle = Puzzle.of(Division.of(samples.furnished(), samples.furnished_sockets(letters)))
+  expect puzzle.lamp_count() == 4
+  expect giveaways(puzzle) == giveaway_count and near_misses(puzzle) == near_miss_count
+  expect is_worth_setting(puzzle) == is_worth_it
 }

@@ -44,3 +44,20 @@ pub fn awkward() -> Shop {
     [box(2, 4, 4, 8), ring([(6, 4), (8, 6), (7, 7), (5, 5)]), ring([(6, 9), (10, 9), (8, 10)])],
   )
 }
+
+// A shop of full size, which the search once made. With all 12 sockets, the answer is A, D, H and
+// I.
+pub fn furnished() -> Shop {
+  south = ring([(4, 9), (8, 9), (8, 4), (11, 4), (11, 0), (14, 0), (14, 4), (18, 4), (18, 2)])
+  east = ring([(23, 0), (23, 4), (26, 4), (26, 7), (29, 6), (29, 14), (26, 13), (26, 19), (23, 19)])
+  north = ring([(23, 22), (21, 22), (23, 25), (19, 25), (17, 22), (4, 22)])
+  counter = ring([(14, 8), (21, 8), (21, 9), (15, 9), (15, 12), (14, 12)])
+  shop_of(south + east + north, [counter, box(8, 14, 13, 16), box(7, 19, 11, 20)])
+}
+
+// Some of that shop's sockets, by their letters.
+pub fn furnished_sockets(letters: Str = "ABCDEFGHIJKL") -> List<Point> {
+  west = ring([(5, 15), (7, 10), (9, 21), (11, 13), (12, 17), (16, 16)])
+  east = ring([(16, 7), (17, 21), (21, 4), (23, 16), (24, 11), (28, 10)])
+  letters.bytes.map(letter => (west + east)[letter - 'A'])
+}
