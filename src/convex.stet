@@ -8,8 +8,24 @@ data Corner { at: ExactPoint, onward: Line }
 // The corners run counterclockwise, and enclose some area.
 pub type Convex { corners: List<Corner> }
 
+// The point is inside the polygon, or on an edge.
+pub spec fn Convex.holds(self, point: ExactPoint) -> Bool {
+  every corner in @corners { corner.onward.exact_side(point) >= 0 }
+}
+
+pub spec fn any_holds(parts: [Convex], point: ExactPoint) -> Bool {
+  any part in parts { part.holds(point) }
+}
+
 pub fn Convex.rectangle(low: Point, high: Point) -> Convex {
   require low.x < high.x and low.y < high.y
+
+  claim every point: ExactPoint {
+    is_between_sides = low.x * point.scale <= point.x <= high.x * point.scale
+    if is_between_sides and low.y * point.scale <= point.y <= high.y * point.scale {
+      result.holds(point)
+    }
+  }
 
   points = [low, Point { x: high.x, y: low.y }, high, Point { x: low.x, y: high.y }]
   Convex {
@@ -48,6 +64,51 @@ pub fn Convex.borders(self, segment: Segment) -> Bool {
     and on_line.any(corner => geometry.lead(direction, corner.at, segment.to) < 0)
 }
 
+// True if the whole polygon is on the left of the line, or on it.
+pub fn Convex.lies_left_of(self, line: Line) -> Bool {
+  claim if result {
+    every point: ExactPoint {
+      if @holds(point) { line.exact_side(point) >= 0 }
+    }
+  }
+
+  // Looking at the corners is enough, and quick. But the proof goes by the edges, which define the
+  // polygon, so that it needn't assume that the corners are right.
+  if @corners.any(corner => line.side(corner.at) < 0) { return false }
+  for index, corner in @corners {
+    if is_wedge_left_of(corner.onward, @corners[(index + 1) % @corners.size].onward, line) {
+      return true
+    }
+  }
+
+  false
+}
+
+// True if all that's left of two edges, which turn left where they meet, is left of the line too.
+// That's so if the line's formula is a sum of theirs and a constant, with no negative weights.
+fn is_wedge_left_of(first: Line, second: Line, line: Line) -> Bool {
+  claim if result {
+    every point: ExactPoint {
+      if first.exact_side(point) >= 0 and second.exact_side(point) >= 0 {
+        line.exact_side(point) >= 0
+      }
+    }
+  }
+
+  turn = first.a * second.b - first.b * second.a
+  first_weight = line.a * second.b - line.b * second.a
+  second_weight = first.a * line.b - first.b * line.a
+  spare = turn * line.c - first_weight * first.c - second_weight * second.c
+  prove every point: ExactPoint {
+    turn * line.exact_side(point)
+      == first_weight * first.exact_side(point)
+        + second_weight * second.exact_side(point)
+        + spare * point.scale
+  }
+
+  turn > 0 and first_weight >= 0 and second_weight >= 0 and spare >= 0
+}
+
 // True whenever the segment passes through the inside, and sometimes when it stops just short.
 fn Convex.may_be_crossed_by(self, segment: Segment) -> Bool {
   direction = segment.line.direction()
@@ -58,9 +119,17 @@ fn Convex.may_be_crossed_by(self, segment: Segment) -> Bool {
 }
 
 // The part on the left of a line that passes through the inside.
-fn Convex.left_of(self, line: Line) -> Convex {
+pub fn Convex.left_of(self, line: Line) -> Convex {
+  claim every point: ExactPoint {
+    if @holds(point) and line.exact_side(point) >= 0 { result.holds(point) }
+  }
+
   var corners = List<Corner>()
   for index, corner in @corners {
+    invariant every kept in corners {
+      kept.onward == line or any original in @corners { kept.onward == original.onward }
+    }
+
     here = line.side(corner.at)
     next = line.side(@corners[(index + 1) % @corners.size].at)
     if here > 0 or (here == 0 and next > 0) { corners.push(corner) }
@@ -78,9 +147,22 @@ fn Convex.left_of(self, line: Line) -> Convex {
 
 // Cuts the polygon into parts, so that none of the segments passes through the inside of a part.
 pub fn Convex.cut(take self, segments: [Segment]) -> List<Convex> {
+  // No point is lost.
+  claim every point: ExactPoint {
+    if (old self).holds(point) { any_holds(result, point) }
+  }
+
   var parts: List<Convex> = [self]
   for segment in segments {
+    invariant every point: ExactPoint {
+      if (old self).holds(point) { any_holds(parts, point) }
+    }
+
     for index in 0..parts.size {
+      invariant every point: ExactPoint {
+        if (old self).holds(point) { any_holds(parts, point) }
+      }
+
       if not parts[index].may_be_crossed_by(segment) { continue }
       parts.push(parts[index].left_of(segment.line.reversed()))
       parts[index] = parts[index].left_of(segment.line)

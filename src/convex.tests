@@ -50,3 +50,14 @@ test "the parts fill the polygon, and no segment runs inside one" (
     }
   }
 }
+
+test "a polygon lies left of a line whenever its corners do" (
+  ends: List<(Small, Small, Small, Small)>,
+) {
+  segments = ends.map(((x, y, to_x, to_y)) => Segment.between(at(x, y), at(to_x, to_y)))
+  for part in square().cut(segments) {
+    for line in segments.flat_map(segment => [segment.line, segment.line.reversed()]) {
+      expect part.lies_left_of(line) == part.corners.all(corner => line.side(corner.at) >= 0)
+    }
+  }
+}

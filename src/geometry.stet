@@ -48,6 +48,11 @@ pub fn Line.reversed(self) -> Line { Line { a: -@a, b: -@b, c: -@c } }
 // Positive on the left of the line, 0 on it, and negative on its right.
 pub fn Line.side(self, point: ExactPoint) -> Int { @a * point.x + @b * point.y + @c * point.scale }
 
+// The same for claims, which are about points so fine that `side` would overflow.
+pub spec fn Line.exact_side(self, point: ExactPoint) -> Int {
+  @a * point.x + @b * point.y + @c * point.scale
+}
+
 pub fn Line.meet(self, other: Line) -> ExactPoint {
   require @a * other.b != @b * other.a
 
