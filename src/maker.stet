@@ -1,5 +1,6 @@
 // Searches for a good puzzle. It only proposes rooms and sockets: `Puzzle.of` decides what's fair.
 import random { Rng }
+import ./audit
 import ./cover
 import ./division { Division }
 import ./geometry { Point }
@@ -195,9 +196,14 @@ pub fn make(seed: Int, lamp_count: LampCount) -> Puzzle {
   claim result.lamp_count() == lamp_count
   claim result.division.reaches.size == 12
   claim is_hard_enough(result)
+  claim audit.is_sound(result)
 
   var rng = random.stream(seed, lamp_count)
   loop {
-    if attempt(edit rng, lamp_count) is some(puzzle) { return puzzle }
+    puzzle = attempt(edit rng, lamp_count) else continue
+
+    // Trying another room would hide the bug.
+    if audit.fault_in(puzzle) is some(fault) { panic("the puzzle failed its audit: {fault}") }
+    return puzzle
   }
 }

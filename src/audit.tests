@@ -1,0 +1,29 @@
+import ./convex { Convex }
+import ./samples { at }
+
+// A small grid, so that lamps are often in line with corners and walls.
+type Small = Int where 1 <= it <= 11
+
+fn furnished(letters: Str) -> Puzzle {
+  Puzzle.of(Division.of(samples.furnished(), samples.furnished_sockets(letters)))
+}
+
+test "a real puzzle passes, unless it lacks a socket" {
+  expect fault_in(furnished("ABCDEFGHIJKL")) is none
+  expect fault_in(furnished("ABCDEFGHIJK")) == :missing_socket
+}
+
+test "the marks on a divided floor pass, and any one that's changed doesn't" (x: Small, y: Small) {
+  (shop, lamp) = (samples.awkward(), at(x, y))
+  if not shop.is_open_floor(lamp) { return }
+  pieces = Division.of(shop, [lamp]).pieces
+  expect has_true_marks(pieces, shop.walls, 0, lamp)
+  for piece in pieces {
+    expect not has_true_marks([Piece { ..piece, lit_by: piece.lit_by ^ 1 }], shop.walls, 0, lamp)
+  }
+}
+
+test "a piece that a shadow's edge runs through fails, however it's marked" {
+  piece = Piece.of(Convex.rectangle(at(0, 6), at(6, 12)), each(0, 1))
+  expect not has_true_marks([piece], samples.elbow().walls, 0, at(7, 1))
+}
