@@ -1,5 +1,6 @@
 // Checks a finished puzzle against its walls alone. The search cuts corners that are hard to prove,
 // such as judging a whole piece by one point. These checks don't, and each is proved to be enough.
+import ./convex { Convex }
 import ./division { Division, Piece }
 import ./geometry { ExactPoint, Point }
 import ./lamps { Socket, socket_count }
@@ -8,8 +9,9 @@ import ./regions
 import ./ruler
 import ./shadows
 import ./shop { Wall }
+import ./survey { Survey }
 
-pub type Fault = missing_socket | false_mark
+pub type Fault = missing_socket | false_mark | hole_in_floor
 
 // The lamp lights all of the piece if the piece says that it does, and otherwise none of it.
 spec fn is_marked_truly(piece: Piece, walls: [Wall], socket: Socket, lamp: Point) -> Bool {
@@ -43,14 +45,44 @@ fn has_true_marks(pieces: [Piece], walls: [Wall], socket: Socket, lamp: Point) -
   true
 }
 
-// What the claims of `Puzzle` take on trust about the pieces.
-pub spec fn is_sound(puzzle: Puzzle) -> Bool {
-  division = puzzle.division
+spec fn is_in_a_piece(pieces: [Piece], point: ExactPoint) -> Bool {
+  any piece in pieces { piece.shape.holds(point) }
+}
+
+fn fill_all(pieces: [Piece], cells: [Convex]) -> Bool {
+  claim if result {
+    every point: ExactPoint {
+      if convex.any_holds(cells, point) { is_in_a_piece(pieces, point) }
+    }
+  }
+
+  covers = pieces.map(piece => piece.shape.edges())
+  prove every point: ExactPoint {
+    every cover in covers {
+      if regions.is_within(cover, point) { is_in_a_piece(pieces, point) }
+    }
+  }
+
+  cells.all(cell => regions.uncovered(cell, covers).is_empty())
+}
+
+spec fn all_are_marked_truly(division: Division) -> Bool {
   division.reaches.size == socket_count and every socket in 0..socket_count {
     every piece in division.pieces {
       is_marked_truly(piece, division.shop.walls, socket, division.reaches[socket].lamp)
     }
   }
+}
+
+spec fn pieces_fill_floor(division: Division) -> Bool {
+  every point: ExactPoint {
+    if ruler.is_floor(division.shop.walls, point) { is_in_a_piece(division.pieces, point) }
+  }
+}
+
+// What the claims of `Puzzle` take on trust about the pieces.
+pub spec fn is_sound(puzzle: Puzzle) -> Bool {
+  all_are_marked_truly(puzzle.division) and pieces_fill_floor(puzzle.division)
 }
 
 // Returns what's wrong with the puzzle, which can only come from a bug in the code that made it.
@@ -71,6 +103,9 @@ pub fn fault_in(puzzle: Puzzle) -> Fault? {
       return :false_mark
     }
   }
+
+  survey = Survey.of(division.shop.walls)
+  if not fill_all(division.pieces, survey.floor) { return :hole_in_floor }
 
   none
 }

@@ -27,3 +27,12 @@ test "a piece that a shadow's edge runs through fails, however it's marked" {
   piece = Piece.of(Convex.rectangle(at(0, 6), at(6, 12)), each(0, 1))
   expect not has_true_marks([piece], samples.elbow().walls, 0, at(7, 1))
 }
+
+test "the pieces fill the floor, and don't without any one of them" {
+  shop = samples.awkward()
+  (pieces, floor) = (Division.of(shop, [at(1, 3), at(11, 11)]).pieces, Survey.of(shop.walls).floor)
+  expect fill_all(pieces, floor)
+  for lost in 0..pieces.size {
+    expect not fill_all(pieces[..lost] + pieces[lost + 1..], floor)
+  }
+}

@@ -41,6 +41,14 @@ pub fn Convex.rectangle(low: Point, high: Point) -> Convex {
 pub fn Convex.outline(self) -> List<Position> { @corners.map(corner => corner.at.position()) }
 pub fn Convex.area(self) -> F64 { geometry.signed_area(@outline()) }
 
+pub fn Convex.edges(self) -> List<Line> {
+  claim every point: ExactPoint {
+    @holds(point) == every edge in result { edge.exact_side(point) >= 0 }
+  }
+
+  @corners.map(corner => corner.onward)
+}
+
 // Includes the edges.
 pub fn Convex.contains(self, point: ExactPoint) -> Bool {
   @corners.all(corner => corner.onward.side(point) >= 0)

@@ -53,3 +53,38 @@ pub proof fn light_and_dark_meet_only_at_edges(walls: [Wall], lamp: Point, point
     }
   }
 }
+
+pub spec fn is_on_grid(point: ExactPoint) -> Bool {
+  0 <= point.x <= shop.width * point.scale and 0 <= point.y < shop.height * point.scale
+}
+
+// A wall counts as level with its lower end but not its upper one, so no corner is counted twice.
+pub spec fn is_level_with(wall: Wall, point: ExactPoint) -> Bool {
+  (wall.from.y * point.scale > point.y) != (wall.to.y * point.scale > point.y)
+}
+
+pub spec fn is_right_of(wall: Wall, point: ExactPoint) -> Bool {
+  is_level_with(wall, point) and (wall.to.y > wall.from.y) == (turn(wall.from, wall.to, point) > 0)
+}
+
+// Walk to the right from the point, and count the walls on the way out to the street. This is none
+// if the walk starts on one of them.
+pub spec fn walls_on_way_out(walls: [Wall], point: ExactPoint) -> Int? {
+  if any wall in walls {
+    is_level_with(wall, point) and turn(wall.from, wall.to, point) == 0
+  } {
+    return none
+  }
+
+  walls.count(wall => is_right_of(wall, point))
+}
+
+// Each wall on the way out leads onto the floor or off it, so from the floor there's an odd number.
+pub spec fn is_floor(walls: [Wall], point: ExactPoint) -> Bool {
+  is_on_grid(point) and walls_on_way_out(walls, point) is some(count) and count % 2 == 1
+}
+
+// In a shelf or in the street. A point on a wall may be this, or floor, or neither.
+pub spec fn is_off_floor(walls: [Wall], point: ExactPoint) -> Bool {
+  not is_on_grid(point) or (walls_on_way_out(walls, point) is some(count) and count % 2 == 0)
+}
