@@ -1,9 +1,11 @@
 // Checks a finished puzzle against its walls alone. The search cuts corners that are hard to prove,
 // such as judging a whole piece by one point. These checks don't, and each is proved to be enough.
 import ./convex { Convex }
+import ./disc { Disc }
 import ./division { Division, Piece }
+import ./dots { Dot }
 import ./geometry { ExactPoint, Point }
-import ./lamps { Socket, socket_count }
+import ./lamps { Lamps, Socket, socket_count }
 import ./puzzle { Puzzle }
 import ./regions
 import ./ruler
@@ -11,7 +13,7 @@ import ./shadows
 import ./shop { Wall }
 import ./survey { Survey }
 
-pub type Fault = missing_socket | false_mark | hole_in_floor
+pub type Fault = missing_socket | false_mark | hole_in_floor | false_dot
 
 // The lamp lights all of the piece if the piece says that it does, and otherwise none of it.
 spec fn is_marked_truly(piece: Piece, walls: [Wall], socket: Socket, lamp: Point) -> Bool {
@@ -66,6 +68,76 @@ fn fill_all(pieces: [Piece], cells: [Convex]) -> Bool {
   cells.all(cell => regions.uncovered(cell, covers).is_empty())
 }
 
+fn is_clear_of_all(disc: Disc, shapes: [Convex]) -> Bool {
+  claim if result {
+    every point: ExactPoint {
+      if disc.holds(point) { not convex.any_holds(shapes, point) }
+    }
+  }
+
+  shapes.all(shape => disc.is_clear_of(shape))
+}
+
+pub spec fn fits_on_floor(disc: Disc, walls: [Wall]) -> Bool {
+  every point: ExactPoint {
+    if disc.holds(point) { not ruler.is_off_floor(walls, point) }
+  }
+}
+
+pub spec fn is_dark_all_over(disc: Disc, walls: [Wall], lamp: Point) -> Bool {
+  every point: ExactPoint {
+    if disc.holds(point) { ruler.is_dark(walls, lamp, point) }
+  }
+}
+
+// The dot fits on the floor, and no light touches it but that of the sockets that it lists.
+spec fn is_true_dot(disc: Disc, lit_by: Lamps, division: Division) -> Bool {
+  fits_on_floor(disc, division.shop.walls) and every socket, reach in division.reaches {
+    if socket < socket_count and not lamps.has(lit_by, socket) {
+      is_dark_all_over(disc, division.shop.walls, reach.lamp)
+    }
+  }
+}
+
+fn are_true_dots(dots: [Dot], division: Division) -> Bool {
+  require division.reaches.size <= socket_count
+
+  claim if result {
+    every dot in dots { is_true_dot(Disc.around(dot.center), dot.lit_by, division) }
+  }
+
+  walls = division.shop.walls
+  off_floor = Survey.of(walls).off_floor
+  for index, dot in dots {
+    invariant every done in dots[..index] { fits_on_floor(Disc.around(done.center), walls) }
+
+    disc = Disc.around(dot.center)
+    if not disc.is_on_grid() or not is_clear_of_all(disc, off_floor) { return false }
+  }
+
+  for socket, reach in division.reaches {
+    invariant every done in 0..socket {
+      every dot in dots {
+        lamps.has(dot.lit_by, done)
+          or is_dark_all_over(Disc.around(dot.center), walls, division.reaches[done].lamp)
+      }
+    }
+
+    lit = shadows.lit_parts(walls, reach.lamp)
+    for index, dot in dots {
+      invariant every done in dots[..index] {
+        lamps.has(done.lit_by, socket)
+          or is_dark_all_over(Disc.around(done.center), walls, reach.lamp)
+      }
+
+      if lamps.has(dot.lit_by, socket) { continue }
+      if not is_clear_of_all(Disc.around(dot.center), lit) { return false }
+    }
+  }
+
+  true
+}
+
 spec fn all_are_marked_truly(division: Division) -> Bool {
   division.reaches.size == socket_count and every socket in 0..socket_count {
     every piece in division.pieces {
@@ -80,9 +152,13 @@ spec fn pieces_fill_floor(division: Division) -> Bool {
   }
 }
 
-// What the claims of `Puzzle` take on trust about the pieces.
+// What the claims of `Puzzle` take on trust about its pieces and its dots.
 pub spec fn is_sound(puzzle: Puzzle) -> Bool {
-  all_are_marked_truly(puzzle.division) and pieces_fill_floor(puzzle.division)
+  all_are_marked_truly(puzzle.division)
+    and pieces_fill_floor(puzzle.division)
+    and every dot in puzzle.telltales + [puzzle.dark_corner] {
+      is_true_dot(Disc.around(dot.center), dot.lit_by, puzzle.division)
+    }
 }
 
 // Returns what's wrong with the puzzle, which can only come from a bug in the code that made it.
@@ -104,8 +180,8 @@ pub fn fault_in(puzzle: Puzzle) -> Fault? {
     }
   }
 
-  survey = Survey.of(division.shop.walls)
-  if not fill_all(division.pieces, survey.floor) { return :hole_in_floor }
+  if not fill_all(division.pieces, Survey.of(division.shop.walls).floor) { return :hole_in_floor }
+  if not are_true_dots(puzzle.telltales + [puzzle.dark_corner], division) { return :false_dot }
 
   none
 }

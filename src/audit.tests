@@ -36,3 +36,22 @@ test "the pieces fill the floor, and don't without any one of them" {
     expect not fill_all(pieces[..lost] + pieces[lost + 1..], floor)
   }
 }
+
+test "a dot passes only in a room where it fits and is dark" {
+  // The dot is well inside the elbow's upper arm, where (9, 3) can't see.
+  division = Division.of(samples.elbow(), [at(9, 3)])
+  dot = dots.find_dark_dot(division, 1) else panic("expected a dot")
+  expect are_true_dots([dot], division)
+  expect not are_true_dots([dot], Division.of(samples.elbow(), [at(3, 3)]))
+  expect not are_true_dots([dot], Division.of(samples.shop_of(samples.box(0, 0, 12, 6)), [
+    at(9, 3),
+  ]))
+}
+
+test "every dot that the search finds passes" (places: [(Small, Small); 4], chosen: Lamps) {
+  shop = samples.awkward()
+  sockets = places.map(((x, y)) => at(x, y)).filter(socket => shop.is_open_floor(socket))
+  division = Division.of(shop, sockets)
+  dot = dots.find_dark_dot(division, chosen) else return
+  expect are_true_dots([dot], division)
+}

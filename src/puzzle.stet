@@ -11,7 +11,7 @@ pub type Puzzle {
   pub readonly answer: Lamps,
   pub readonly tempting: Lamps,
   pub readonly dark_corner: Dot,  // where the key points, to show that `tempting` is wrong
-  telltales: List<Dot>,
+  pub readonly telltales: List<Dot>,
 }
   claim cover.is_answer(@division.pieces, @answer)
   claim cover.is_most_tempting(@division.pieces, @tempting, lamps.count(@answer))

@@ -1,5 +1,6 @@
 // The shadows that a lamp's walls cast. `light` works out what's lit, and this goes the other way
 // so as to check it.
+import ./convex { Convex }
 import ./geometry { ExactPoint, Line, Point }
 import ./regions { is_inside, is_within }
 import ./ruler
@@ -59,4 +60,16 @@ pub fn cast_by(walls: [Wall], lamp: Point) -> List<List<Line>> {
   }
 
   shadows
+}
+
+// The grid, less the shadows.
+pub fn lit_parts(walls: [Wall], lamp: Point) -> List<Convex> {
+  claim every point: ExactPoint {
+    if ruler.is_on_grid(point) {
+      convex.any_holds(result, point) or ruler.is_dark(walls, lamp, point)
+    }
+  }
+
+  grid = Convex.rectangle(Point { x: 0, y: 0 }, Point { x: shop.width, y: shop.height })
+  regions.uncovered(grid, cast_by(walls, lamp))
 }
