@@ -1,5 +1,6 @@
 // Checks a finished puzzle against its walls alone. The search cuts corners that are hard to prove,
 // such as judging a whole piece by one point. These checks don't, and each is proved to be enough.
+import ./beam { Beam }
 import ./convex { Convex }
 import ./disc { Disc }
 import ./division { Division, Piece }
@@ -13,7 +14,25 @@ import ./shadows
 import ./shop { Wall }
 import ./survey { Survey }
 
-pub type Fault = missing_socket | false_mark | hole_in_floor | false_dot
+pub type Fault = missing_socket | false_reach | false_mark | hole_in_floor | false_dot
+
+// All that's inside the beams is lit, and all that's outside them is dark.
+pub spec fn is_true_reach(beams: [Beam], walls: [Wall], lamp: Point) -> Bool {
+  every point: ExactPoint {
+    if ruler.is_on_grid(point) {
+      (ruler.is_lit(walls, lamp, point) or every beam in beams { beam.depth_of(point) <= 0 })
+        and (ruler.is_dark(walls, lamp, point) or any beam in beams { beam.depth_of(point) >= 0 })
+    }
+  }
+}
+
+fn hold_just_the_light(beams: [Beam], walls: [Wall], lamp: Point) -> Bool {
+  claim if result { is_true_reach(beams, walls, lamp) }
+
+  covers = beams.map(beam => beam.region())
+  covers.all(cover => shadows.all_miss(walls, lamp, cover))
+    and shadows.lit_parts(walls, lamp).all(part => regions.uncovered(part, covers).is_empty())
+}
 
 // The lamp lights all of the piece if the piece says that it does, and otherwise none of it.
 spec fn is_marked_truly(piece: Piece, walls: [Wall], socket: Socket, lamp: Point) -> Bool {
@@ -156,6 +175,9 @@ spec fn pieces_fill_floor(division: Division) -> Bool {
 pub spec fn is_sound(puzzle: Puzzle) -> Bool {
   all_are_marked_truly(puzzle.division)
     and pieces_fill_floor(puzzle.division)
+    and every reach in puzzle.division.reaches {
+      is_true_reach(reach.beams, puzzle.division.shop.walls, reach.lamp)
+    }
     and every dot in puzzle.telltales + [puzzle.dark_corner] {
       is_true_dot(Disc.around(dot.center), dot.lit_by, puzzle.division)
     }
@@ -167,6 +189,10 @@ pub fn fault_in(puzzle: Puzzle) -> Fault? {
 
   division = puzzle.division
   if division.reaches.size != socket_count { return :missing_socket }
+
+  for reach in division.reaches {
+    if not hold_just_the_light(reach.beams, division.shop.walls, reach.lamp) { return :false_reach }
+  }
 
   for socket, reach in division.reaches {
     invariant every done in 0..socket {

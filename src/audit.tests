@@ -1,4 +1,4 @@
-import ./convex { Convex }
+import ./light { Reach }
 import ./samples { at }
 
 // A small grid, so that lamps are often in line with corners and walls.
@@ -54,4 +54,19 @@ test "every dot that the search finds passes" (places: [(Small, Small); 4], chos
   division = Division.of(shop, sockets)
   dot = dots.find_dark_dot(division, chosen) else return
   expect are_true_dots([dot], division)
+}
+
+test "a lamp's beams pass, and don't without any one of them" (x: Small, y: Small) {
+  (shop, lamp) = (samples.awkward(), at(x, y))
+  if not shop.is_open_floor(lamp) { return }
+  beams = Reach.of(shop, lamp).beams
+  expect hold_just_the_light(beams, shop.walls, lamp)
+  for lost in 0..beams.size {
+    expect not hold_just_the_light(beams[..lost] + beams[lost + 1..], shop.walls, lamp)
+  }
+}
+
+test "beams that ignore a shelf fail" {
+  beams = Reach.of(samples.shop_of(samples.box(0, 0, 12, 12)), at(2, 2)).beams
+  expect not hold_just_the_light(beams, samples.island().walls, at(2, 2))
 }

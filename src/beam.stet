@@ -1,5 +1,6 @@
 // A triangle of light, and the check that no wall is in its way.
 import ./geometry { ExactPoint, Line }
+import ./regions
 import ./shop { Wall }
 
 // The light leaves the lamp between two rays, and ends on a wall.
@@ -21,6 +22,18 @@ pub fn Beam.between(right: Line, left: Line, wall: Line) -> Beam {
     right_corner: right.meet(wall),
     left_corner: left.meet(wall),
   }
+}
+
+// Positive inside the beam, 0 on its edge, and negative outside it.
+pub spec fn Beam.depth_of(self, point: ExactPoint) -> Int {
+  min(min(@right.exact_side(point), -@left.exact_side(point)), @wall.exact_side(point))
+}
+
+pub fn Beam.region(self) -> List<Line> {
+  claim every point: ExactPoint { regions.is_within(result, point) == (@depth_of(point) >= 0) }
+  claim every point: ExactPoint { regions.is_inside(result, point) == (@depth_of(point) > 0) }
+
+  [@right, @left.reversed(), @wall]
 }
 
 // Includes the edges.

@@ -4,7 +4,7 @@ import ./geometry { ExactPoint, Line, Point, Position, Segment }
 import ./shop { Shop, Wall }
 
 // All that a lamp lights, as a fan of beams that runs counterclockwise around it.
-pub type Reach { pub readonly lamp: Point, beams: List<Beam> }
+pub type Reach { pub readonly lamp: Point, pub readonly beams: List<Beam> }
 
 fn turns_less(first: Point, second: Point) -> Bool {
   (first_half, second_half) = ((first.y, first.x) < (0, 0), (second.y, second.x) < (0, 0))

@@ -62,6 +62,14 @@ pub fn cast_by(walls: [Wall], lamp: Point) -> List<List<Line>> {
   shadows
 }
 
+fn grid() -> Convex {
+  claim every point: ExactPoint {
+    if ruler.is_on_grid(point) { result.holds(point) }
+  }
+
+  Convex.rectangle(Point { x: 0, y: 0 }, Point { x: shop.width, y: shop.height })
+}
+
 // The grid, less the shadows.
 pub fn lit_parts(walls: [Wall], lamp: Point) -> List<Convex> {
   claim every point: ExactPoint {
@@ -70,6 +78,28 @@ pub fn lit_parts(walls: [Wall], lamp: Point) -> List<Convex> {
     }
   }
 
-  grid = Convex.rectangle(Point { x: 0, y: 0 }, Point { x: shop.width, y: shop.height })
-  regions.uncovered(grid, cast_by(walls, lamp))
+  regions.uncovered(grid(), cast_by(walls, lamp))
+}
+
+// True if no shadow falls inside the region.
+pub fn all_miss(walls: [Wall], lamp: Point, region: List<Line>) -> Bool {
+  claim if result {
+    every point: ExactPoint {
+      if ruler.is_on_grid(point) and is_inside(region, point) { ruler.is_lit(walls, lamp, point) }
+    }
+  }
+
+  whole = grid()
+  cast = cast_by(walls, lamp)
+  for index, shadow in cast {
+    invariant every point: ExactPoint {
+      if ruler.is_on_grid(point) and is_inside(region, point) {
+        every done in cast[..index] { not is_inside(done, point) }
+      }
+    }
+
+    if not regions.avoids(whole, copy region + shadow) { return false }
+  }
+
+  true
 }
