@@ -35,7 +35,7 @@ fn hold_just_the_light(beams: [Beam], walls: [Wall], lamp: Point) -> Bool {
 }
 
 // The lamp lights all of the piece if the piece says that it does, and otherwise none of it.
-spec fn is_marked_truly(piece: Piece, walls: [Wall], socket: Socket, lamp: Point) -> Bool {
+pub spec fn is_marked_truly(piece: Piece, walls: [Wall], socket: Socket, lamp: Point) -> Bool {
   every point: ExactPoint {
     if piece.shape.holds(point) {
       if lamps.has(piece.lit_by, socket) {
@@ -110,7 +110,7 @@ pub spec fn is_dark_all_over(disc: Disc, walls: [Wall], lamp: Point) -> Bool {
 }
 
 // The dot fits on the floor, and no light touches it but that of the sockets that it lists.
-spec fn is_true_dot(disc: Disc, lit_by: Lamps, division: Division) -> Bool {
+pub spec fn is_true_dot(disc: Disc, lit_by: Lamps, division: Division) -> Bool {
   fits_on_floor(disc, division.shop.walls) and every socket, reach in division.reaches {
     if socket < socket_count and not lamps.has(lit_by, socket) {
       is_dark_all_over(disc, division.shop.walls, reach.lamp)
@@ -157,7 +157,7 @@ fn are_true_dots(dots: [Dot], division: Division) -> Bool {
   true
 }
 
-spec fn all_are_marked_truly(division: Division) -> Bool {
+pub spec fn all_are_marked_truly(division: Division) -> Bool {
   division.reaches.size == socket_count and every socket in 0..socket_count {
     every piece in division.pieces {
       is_marked_truly(piece, division.shop.walls, socket, division.reaches[socket].lamp)

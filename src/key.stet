@@ -98,7 +98,7 @@ fn percent_lit(pieces: [Piece], chosen: Lamps) -> Text {
 
 fn tempting_panel(puzzle: Puzzle) -> Html {
   pieces = puzzle.division.pieces
-  dark = pieces.filter(piece => not lamps.share_any(piece.lit_by, puzzle.tempting))
+  dark = puzzle.dark_pieces()
 
   // One path for all the pieces, since separate shapes would show seams.
   dark_path = dark.map(piece => "M{drawing.points(piece.shape.outline())}Z").join("")

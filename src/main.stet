@@ -2,6 +2,7 @@
 import cli
 import io
 import markup
+import ./audit
 import ./drawing
 import ./key
 import ./lamps
@@ -33,6 +34,7 @@ fn run(options: Options) {
   // Both pages are drawn from the one puzzle that was made. The sheet gets its shop and its
   // sockets, and otherwise only the two numbers that it was made from.
   claim maker.make.calls.size <= 1
+  claim before key.draw(drawn, _) { audit.is_sound(drawn) }
   claim before key.draw(drawn, _) { last maker.make returned made and identical(drawn, made) }
   claim before sheet.draw(plan, sockets, lamp_count, seed) {
     last maker.make(seed, lamp_count) returned made

@@ -34,6 +34,8 @@ fn Wall.nearest_end(self, other: Wall) -> F64 {
 
 // The walls that join these corners in order, and the last to the first.
 pub fn walls_around(corners: [Point]) -> List<Wall> {
+  claim result == sides_of(corners)
+
   List.filled_by(corners.size, index => {
     Wall { from: corners[index], to: corners[(index + 1) % corners.size] }
   })
@@ -66,6 +68,18 @@ pub type Shop {
   pub readonly outline: List<Point>,
   pub readonly shelves: List<List<Point>>,
   pub readonly walls: List<Wall>,  // the outer wall, and then the sides of the shelves
+}
+  // The walls that stop the light are the ones that are drawn.
+  claim are_walls_of(@walls, @outline, @shelves)
+
+spec fn sides_of(corners: [Point]) -> [Wall] {
+  range_list(0, corners.size).map(index => {
+    Wall { from: corners[index], to: corners[(index + 1) % corners.size] }
+  })
+}
+
+spec fn are_walls_of(walls: [Wall], outline: [Point], shelves: [List<Point>]) -> Bool {
+  walls == sides_of(outline) + shelves.flat_map(shelf => sides_of(shelf.reversed()))
 }
 
 // Each list of corners runs counterclockwise. Returns none if the plan is off the grid, if walls
