@@ -36,6 +36,13 @@ test "the parts fill the polygon, and no segment runs inside one" (
   for part in parts {
     expect part.area() > 0.0
     expect parts.count(other => other.contains(part.inner_point())) == 1
+
+    // The proofs go by a polygon's edges, and it's drawn and measured by its corners.
+    for index, corner in part.corners {
+      next = part.corners[(index + 1) % part.corners.size]
+      expect corner.onward.side(corner.at) == 0 and corner.onward.side(next.at) == 0
+      expect part.contains(corner.at)
+    }
   }
 
   for (from, to) in ends {

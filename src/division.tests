@@ -38,3 +38,21 @@ test "the pieces tile the floor, and each is lit by the sockets that a ruler say
     }
   }
 }
+
+// Areas choose the most tempting answer, and the audit doesn't look at them.
+test "in a full shop, the pieces' areas add up to the floor's, and to each lamp's polygon's" {
+  shop = samples.furnished()
+  division = Division.of(shop, samples.furnished_sockets())
+  floor = area_inside(shop.outline) - shop.shelves.sum(shelf => area_inside(shelf))
+  expect (squares_in(division.pieces) - floor).abs() < 1e-4
+  for socket, reach in division.reaches {
+    lit = division.pieces.filter(piece => lamps.has(piece.lit_by, socket))
+    expect (squares_in(lit) - geometry.signed_area(reach.outline())).abs() < 1e-4
+  }
+}
+
+fn squares_in(pieces: [Piece]) -> F64 { F64(pieces.sum(piece => Int(piece.area))) / 1e6 }
+
+fn area_inside(corners: [Point]) -> F64 {
+  geometry.signed_area(corners.map(corner => corner.position()))
+}

@@ -1,5 +1,5 @@
 // These tests run the real main on a simulated machine.
-import server/scenarios { CommandResult, read_file, run_command }
+import server/scenarios { CommandResult, read_file, run_command, write_file }
 
 fn with_tool(scene: fn()) {
   scenarios.run(main, autostart: false, files: [("taken", "")], scene)
@@ -30,6 +30,7 @@ test "with no seed, it picks one and says which, so that the shop can be made ag
   with_tool(() => {
     first = run_command("-l 3")
     seed = first.stdout.split('-').get(1) else panic("no file was named")
+    expect seed.to_int() is some(number) and 0 <= number < 1_000_000
     expect run_command("-l 3 -s {seed} -o again") == first
     name = "shop-{seed}-3-lamps-puzzle.svg"
     expect saved("again/{name}") == saved(name)
@@ -54,5 +55,24 @@ test "a folder that can't be made is reported with 1" with scenarios {
   with_tool(() => {
     outcome = run_command("-s 1 -l 3 -o taken")
     expect outcome.exit_code == 1 and outcome.stdout == "" and outcome.stderr.contains("taken")
+  })
+}
+
+test "pages of the same name are replaced" with scenarios {
+  with_tool(() => {
+    names = ["shop-1-3-lamps-puzzle.svg", "shop-1-3-lamps-key.svg"]
+    for name in names { write_file(name, "last week's") }
+    expect run_command("-s 1 -l 3").exit_code == 0
+    for name in names { expect saved(name).starts_with("<svg") }
+  })
+}
+
+test "a page that can't be saved is reported with 1, and no answer is printed" with scenarios {
+  with_tool(() => {
+    name = each("shop-1-3-lamps-puzzle.svg", "shop-1-3-lamps-key.svg")
+    write_file("{name}/in-the-way", "")
+    outcome = run_command("-s 1 -l 3")
+    expect outcome.exit_code == 1 and outcome.stderr.contains(name)
+    expect not outcome.stdout.contains(name) and not outcome.stdout.contains("answer")
   })
 }

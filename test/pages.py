@@ -30,6 +30,12 @@ def turn(a, b, c):
     return (b[0] - a[0]) * (c[1] - a[1]) - (b[1] - a[1]) * (c[0] - a[0])
 
 
+def squared_gap(point, a, b):
+    (x, y), (across, up) = (point[0] - a[0], point[1] - a[1]), (b[0] - a[0], b[1] - a[1])
+    share = min(max(Fraction(x * across + y * up, across**2 + up**2), 0), 1)
+    return (x - share * across) ** 2 + (y - share * up) ** 2
+
+
 def clip(ring, a, b):
     """The part of a convex ring on the positive side of the line from a to b, or []."""
     sides = [turn(a, b, p) for p in ring]
@@ -152,13 +158,20 @@ def check_sheet(page, seed, count):
     looks = [{k: v for k, v in each.items() if k not in ("x", "y", "cx", "cy")} for each in marks]
     assert looks == looks[:3] * 12
 
+    # Sockets stand 24 mm apart and 6 mm from the walls, and are lettered from left to right.
+    square, places = frame_of(page, plan)[2], list(sockets_of(plan).values())
+    walls = [edge for ring in rings_of(plan) for edge in edges(ring)]
+    assert all(math.dist(*pair) * square >= 24 for pair in itertools.combinations(places, 2))
+    assert all(squared_gap(place, *wall) * square**2 >= 36 for place in places for wall in walls)
+    assert [x for x, _ in places] == sorted(x for x, _ in places)
+
     boxes = [each for each in tagged(page, "rect") if each.get("fill") == "none"]
     assert len(boxes) == len({each.get("x") for each in boxes}) == count
 
     # The dot that fits in every dark patch is half a square across, and 3 mm on paper.
     [dot] = [each for each in tagged(page, "circle") if each not in marks]
     assert dot in page[-2] and "transform" not in {**dot.attrib, **page[-2].attrib}
-    assert 2 * float(dot.get("r")) == frame_of(page, plan)[2] / 2 == 3
+    assert 2 * float(dot.get("r")) == square / 2 == 3
 
 
 def brightness(color):
