@@ -21,22 +21,46 @@ lamp lights wholly or not at all. `cover` tries all 4,096 sets of sockets on the
 looks for room for a 3 mm dot in the darkness that the wrong ones leave. `puzzle` rejects a room
 that fails any of that, and `sheet` and `key` draw one that passes.
 
-## How far to trust it
-**Proved,** for every puzzle that's made, given its pieces and which sockets light each:
-- The answer lights every piece and has the number of lamps that you asked for. No smaller set lights
-  every piece, and no other set of the same size does.
-- Every set that leaves a piece dark also misses a dot, going by the sockets that were measured to
-  touch that dot.
-- The tempting answer is wrong, and no other wrong set of its size leaves less area dark.
+Before anything is saved, `audit` checks the finished puzzle again from its walls alone, using
+`shadows`, `survey`, `disc` and `regions`. `ruler` defines "floor", "lit" and "dark" for the claims,
+and `rules` states the puzzle's rules in those words.
 
-**Checked on every run:** no wall or shelf is inside any of the triangles that make up a lamp's
-polygon. It's proved that this check can't pass a triangle with a wall in it.
+## How far to trust it
+**Checked on every run,** by an audit that's proved sufficient. A puzzle that fails it stops the
+program with exit code 101, and no page is saved. For a puzzle that passes, this is proved of every
+point whose coordinates are 64-bit fractions:
+- The answer lights the whole floor: one of its lamps has a straight line to the point that passes
+  through no wall or shelf.
+- Any other set of that size or smaller leaves a dot 3 mm across that's all on the floor and all
+  dark. So does any larger set that doesn't light the whole floor. The proved dot is 2.9998 mm, to
+  allow for rounding.
+- The pieces fill the floor, and each is marked with just the sockets that light it.
+- The triangles of a lamp's polygon hold all of its light, and no shadow. A second check, also proved
+  sufficient, finds no wall inside one.
+- The tempting answer leaves such a dot at the place that the key is given to ring. The pieces that
+  it's given to paint dark are dark, and the rest of the floor is lit.
+
+A point on the very edge of a shadow counts as both lit and dark in these claims. "Floor" means an
+odd number of walls from the street.
+
+The search also checks each puzzle for five near misses and two lamps that take thought, going by the
+pieces and their areas, and tries another room if it lacks them. It's proved to return no other kind.
+
+**Proved,** with no check at run time:
+- Given the pieces, the search for the answer finds the one smallest set whenever there is one. A
+  set's size is the number of its sockets.
+- Given the pieces' areas, no wrong set of the answer's size leaves less dark than the tempting one.
+- A puzzle has 12 sockets, and its walls are the sides of its outline and its shelves.
+- The key is drawn from the audited puzzle. The sheet is given that puzzle's shop and sockets, the
+  seed and the number of lamps, and nothing else.
 
 **Only tested:**
-- That the polygons hold all of the light, that the pieces fill the floor and are marked with the
-  right sockets, and that areas and dots are measured correctly. The tests compare these with a
-  plain model of a ruler, and with figures worked out by hand.
-- Counting the lamps in a set, which is tried on all 4,096.
-- That the pages show what was worked out. test/pages.py reads the saved pictures, and solves the
-  puzzle again from the shadows of the walls.
-- That the search ends. The slowest of 1,500 puzzles took 4 seconds.
+- That the pages show what was worked out. The proofs go by a polygon's edges, and stop before its
+  corners are rounded and drawn. test/pages.py solves the puzzle again from the saved pictures. It
+  also checks the sheet's words, boxes and scale, which is what makes the dot 3 mm on paper, and the
+  key's labels and paint.
+- That areas are measured correctly, and that pieces don't overlap. The choice of the tempting answer,
+  its percentage and the near misses rest on that.
+- That sockets keep their distances and are lettered from left to right, and how pages are saved.
+- That the search ends, and that its puzzle passes the audit. All of 2,100 did, and the slowest took
+  5 seconds.
