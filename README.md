@@ -40,8 +40,9 @@ point whose coordinates are 64-bit fractions:
 - The tempting answer leaves such a dot at the place that the key is given to ring. The pieces that
   it's given to paint dark are dark, and the rest of the floor is lit.
 
-A point on the very edge of a shadow counts as both lit and dark in these claims. "Floor" means an
-odd number of walls from the street.
+A point on the very edge of a shadow counts as both lit and dark in these claims. "Floor" means on
+the grid, and an odd number of walls from the street. That a plan off the grid is refused is only
+tested.
 
 The search also checks each puzzle for five near misses and two lamps that take thought, going by the
 pieces and their areas, and tries another room if it lacks them. It's proved to return no other kind.

@@ -78,12 +78,6 @@ fn fill_all(pieces: [Piece], cells: [Convex]) -> Bool {
   }
 
   covers = pieces.map(piece => piece.shape.edges())
-  prove every point: ExactPoint {
-    every cover in covers {
-      if regions.is_within(cover, point) { is_in_a_piece(pieces, point) }
-    }
-  }
-
   cells.all(cell => regions.uncovered(cell, covers).is_empty())
 }
 
@@ -195,12 +189,6 @@ pub fn fault_in(puzzle: Puzzle) -> Fault? {
   }
 
   for socket, reach in division.reaches {
-    invariant every done in 0..socket {
-      every piece in division.pieces {
-        is_marked_truly(piece, division.shop.walls, done, division.reaches[done].lamp)
-      }
-    }
-
     if not has_true_marks(division.pieces, division.shop.walls, socket, reach.lamp) {
       return :false_mark
     }

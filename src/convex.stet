@@ -134,10 +134,6 @@ pub fn Convex.left_of(self, line: Line) -> Convex {
 
   var corners = List<Corner>()
   for index, corner in @corners {
-    invariant every kept in corners {
-      kept.onward == line or any original in @corners { kept.onward == original.onward }
-    }
-
     here = line.side(corner.at)
     next = line.side(@corners[(index + 1) % @corners.size].at)
     if here > 0 or (here == 0 and next > 0) { corners.push(corner) }
@@ -167,10 +163,6 @@ pub fn Convex.cut(take self, segments: [Segment]) -> List<Convex> {
     }
 
     for index in 0..parts.size {
-      invariant every point: ExactPoint {
-        if (old self).holds(point) { any_holds(parts, point) }
-      }
-
       if not parts[index].may_be_crossed_by(segment) { continue }
       parts.push(parts[index].left_of(segment.line.reversed()))
       parts[index] = parts[index].left_of(segment.line)

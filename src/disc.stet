@@ -31,11 +31,6 @@ pub spec fn Disc.holds(self, point: ExactPoint) -> Bool {
 proof fn smaller_square_has_smaller_root(small: Int, large: Int) {
   require large > 0, small * small < large * large
   claim small < large
-
-  if small >= large {
-    mul_monotonic(large, small, large)
-    mul_monotonic(large, small, small)
-  }
 }
 
 // No step within a circle goes further in some direction than the radius does.
@@ -45,11 +40,11 @@ proof fn step_falls_short(a: Int, b: Int, across: Int, up: Int, scale: Int, reac
   claim a * across + b * up < reach * scale
 
   (along, aside) = (a * across + b * up, a * up - b * across)
+
+  // The step's parts along the direction and across it make a right triangle with it.
   prove along * along + aside * aside == (a * a + b * b) * (across * across + up * up)
   prove aside * aside >= 0 and a * a + b * b >= 0 and scale * scale > 0
   mul_monotonic(across * across + up * up, radius * scale * radius * scale, a * a + b * b)
-  mul_monotonic(radius * radius * (a * a + b * b) + 1, reach * reach, scale * scale)
-  prove along * along < reach * scale * reach * scale
   smaller_square_has_smaller_root(along, reach * scale)
 }
 

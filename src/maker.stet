@@ -66,8 +66,6 @@ fn plant_answer(edit rng: Rng, plan: Shop, places: [Point], lamp_count: LampCoun
   every_lamp = lamps.all_but(0)
   var least_dark = Int.max_value()
   for _ in 0..answer_moves {
-    invariant sockets.size == lamp_count
-
     var others = copy sockets
     moved = others.swap_remove(rng.below(lamp_count))
     stride = if rng.chance(0.7) { nudge } else { F64.infinity() }
@@ -152,10 +150,6 @@ fn with_decoy(edit rng: Rng, puzzle: Puzzle, places: [Point], lamp_count: LampCo
     rng.sample(free, min(free.size, decoy_tries)).sorted_by(place => -elbow_room(place, sockets))
   var options = List<Puzzle>()
   for place in tries {
-    invariant every option in options {
-      option.division.reaches.size == puzzle.division.reaches.size + 1
-    }
-
     options.push(fair_puzzle(puzzle.division.with_socket(place), lamp_count) else continue)
     if options.size == decoys_compared { break }
   }

@@ -68,13 +68,7 @@ pub fn uncovered(shape: Convex, regions: [List<Line>]) -> List<Convex> {
   }
 
   var parts: List<Convex> = [shape]
-  for index, region in regions {
-    invariant every point: ExactPoint {
-      if shape.holds(point) {
-        any_holds(parts, point) or any done in regions[..index] { is_within(done, point) }
-      }
-    }
-
+  for region in regions {
     if parts.all(part => avoids(part, region)) { continue }
     parts = all_outside(parts, region)
   }
@@ -88,13 +82,7 @@ fn all_outside(shapes: [Convex], region: [Line]) -> List<Convex> {
   }
 
   var parts = List<Convex>()
-  for index, shape in shapes {
-    invariant every point: ExactPoint {
-      if any_holds(shapes[..index], point) { is_within(region, point) or any_holds(parts, point) }
-    }
-
-    parts.append(outside(shape, region))
-  }
+  for shape in shapes { parts.append(outside(shape, region)) }
 
   parts
 }

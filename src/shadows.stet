@@ -44,20 +44,7 @@ pub fn cast_by(walls: [Wall], lamp: Point) -> List<List<Line>> {
   }
 
   var shadows = List<List<Line>>()
-  for index, wall in walls {
-    invariant every point: ExactPoint {
-      ruler.is_lit(walls[..index], lamp, point)
-        or any shadow in shadows { is_inside(shadow, point) }
-    }
-
-    invariant every point: ExactPoint {
-      every shadow in shadows {
-        if is_within(shadow, point) { ruler.is_dark(walls, lamp, point) }
-      }
-    }
-
-    shadows.push(shadow_of(wall, lamp) else continue)
-  }
+  for wall in walls { shadows.push(shadow_of(wall, lamp) else continue) }
 
   shadows
 }

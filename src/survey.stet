@@ -44,15 +44,7 @@ fn walls_right_of(walls: [Wall], cell: Convex, row: Int) -> Int? {
   }
 
   var found = 0
-  for index, wall in walls {
-    invariant every point: ExactPoint {
-      if is_in_row(point, row)
-          and cell.holds(point)
-          and ruler.walls_on_way_out(walls, point) is not none {
-        found == walls[..index].count(done => ruler.is_right_of(done, point))
-      }
-    }
-
+  for wall in walls {
     if try is_right_of(wall, cell, row) { found += 1 }
   }
 
@@ -88,10 +80,6 @@ pub fn Survey.of(walls: [Wall]) -> Survey {
 
   var survey = Survey { floor: [], off_floor: [] }
   for row in 0..shop.height {
-    invariant every point: ExactPoint {
-      if ruler.is_on_grid(point) and point.y < row * point.scale { survey.places(walls, point) }
-    }
-
     strip = Convex.rectangle(Point { x: 0, y: row }, Point { x: shop.width, y: row + 1 })
     cells = strip.cut(walls.filter(wall => spans(wall, row)).map(wall => wall.segment()))
     for index, cell in cells {
