@@ -28,5 +28,6 @@
 - Sockets are at least 24 mm apart and 6 mm from any wall, and are lettered from left to right.
 - A seed is a whole number from 0 up. With none, the command picks one below a million. It's in the
   file names and at the foot of each page.
-- The `--out` folder is made if it's missing. Pages of the same name are replaced.
+- The `--out` folder is made if it's missing, and may be reached through links. Pages of the same
+  name are replaced.
 - The exit code is 2 for a wrong option, and 1 if a page can't be saved.

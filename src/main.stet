@@ -43,7 +43,7 @@ fn run(options: Options) {
   }
 
   folder: Path = options.out?.path() else "."
-  io.make_folders(folder)
+  if options.out is not none { io.make_folders(folder) }
 
   seed = options.seed else Random.below(fresh_seeds)
   puzzle = maker.make(seed, options.lamps)
