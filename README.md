@@ -61,7 +61,8 @@ pieces and their areas, and tries another room if it lacks them. It's proved to 
   also checks the sheet's words, boxes and scale, which is what makes the dot 3 mm on paper, and the
   key's labels and paint.
 - That areas are measured correctly, and that pieces don't overlap. The choice of the tempting answer,
-  its percentage and the near misses rest on that.
+  its percentage and the near misses rest on that. test/pages.py works out all three again from the
+  sheet.
 - That sockets keep their distances and are lettered from left to right, and how pages are saved.
 - That the search ends, and that its puzzle passes the audit. All of 2,100 did, and the slowest took
   5 seconds.

@@ -70,21 +70,40 @@ def shadows(walls, lamp):
     return [[(lamp, a), (b, lamp), (b, a)] for a, b in facing]
 
 
+def lit_and_dark(rings, walls, lamp):
+    dark = []
+    for shadow in shadows(walls, lamp):
+        lit = []
+        for ring in rings:
+            # Most rings are nowhere near the shadow, and clipping them is slow.
+            if any(all(turn(a, b, corner) <= 0 for corner in ring) for a, b in shadow):
+                lit.append(ring)
+                continue
+            inside, outside = ring, []
+            for a, b in shadow:
+                outside.append(clip(inside, b, a))
+                inside = clip(inside, a, b)
+            dark += [inside] if inside else []
+            lit += [part for part in outside if part] if inside else [ring]
+        rings = lit
+    return rings, dark
+
+
 def left_dark(rings, walls, lamps):
     for lamp in lamps:
-        dark = []
-        for shadow in shadows(walls, lamp):
-            lit = []
-            for ring in rings:
-                inside, outside = ring, []
-                for a, b in shadow:
-                    outside.append(clip(inside, b, a))
-                    inside = clip(inside, a, b)
-                dark += [inside] if inside else []
-                lit += [part for part in outside if part] if inside else [ring]
-            rings = lit
-        rings = dark
+        _, rings = lit_and_dark(rings, walls, lamp)
     return rings
+
+
+def areas_by_light(floor, walls, sockets):
+    """How much of the floor is lit by each set of letters, and by no other letter."""
+    regions = {frozenset(): floor}
+    for letter, lamp in sockets.items():
+        finer = {}
+        for letters, rings in regions.items():
+            finer[letters | {letter}], finer[letters] = lit_and_dark(rings, walls, lamp)
+        regions = {letters: rings for letters, rings in finer.items() if rings}
+    return {letters: sum(map(area, rings)) for letters, rings in regions.items()}
 
 
 def holds(ring, point):
@@ -223,6 +242,21 @@ def check_small_plan(key, letter, lamp, rings, is_in_answer):
     assert words_of(label) == [f"{letter} is in the answer" if is_in_answer else letter]
 
 
+def check_wrong_answers(areas, answer, tempting):
+    missed = {
+        chosen: sum(float(size) for letters, size in areas.items() if letters.isdisjoint(chosen))
+        for chosen in itertools.combinations("ABCDEFGHIJKL", len(answer))
+        if list(chosen) != answer
+    }
+
+    # None leaves less dark than the tempting one, and five light over 99% of the floor.
+    assert missed[tuple(tempting)] < min(missed.values()) + 1e-9
+    assert sum(size * 100 < sum(areas.values()) for size in missed.values()) >= 5
+
+    # Two of the answer's sockets light no place that only they can reach.
+    assert sum(frozenset(letter) not in areas for letter in answer) >= 2
+
+
 def names(letters):
     return ", ".join(letters[:-1]) + " and " + letters[-1]
 
@@ -280,6 +314,8 @@ def check(seed, count):
     for chosen in itertools.combinations(sockets, count):
         lights_all = len(set().union(*(lit[letter] for letter in chosen))) == len(probes)
         assert lights_all == (list(chosen) == answer)
+
+    check_wrong_answers(areas_by_light(floor, walls, sockets), answer, lamps_of(wrong))
 
     # What's drawn dark is what the tempting lamps miss, and the ring is on it.
     tempting = [sockets[letter] for letter in lamps_of(wrong)]
