@@ -257,6 +257,36 @@ def check_wrong_answers(areas, answer, tempting):
     assert sum(frozenset(letter) not in areas for letter in answer) >= 2
 
 
+def is_on(line, point):
+    return squared_gap(point, *line) < 1e-7  # The picture's corners are rounded.
+
+
+def check_ruler_lines(panel, lamps, dark):
+    rings = rings_of(panel)
+    walls = [edge for ring in rings for edge in edges(ring)]
+    lines = [points(part) for part in find(panel, "ruler")[0].get("d").split("M")[1:]]
+    sides = [(a, b) for ring in dark for a, b in edges(ring) if a != b]
+
+    # Each runs from a lamp, past a corner and along the darkness, to the first wall in its way.
+    for line in lines:
+        lamp, end = line
+        assert lamp in lamps and any(is_on(wall, end) for wall in walls)
+        assert any(is_on(line, a) and is_on(line, b) for a, b in sides)
+        corner = next(corner for corner, _ in walls if is_on(line, corner))
+        share = Fraction(0.999 * math.dist(lamp, end) / math.dist(lamp, corner))
+        near_end = [start + share * (past - start) for start, past in zip(lamp, corner)]
+        assert not is_hidden(shadows(walls, lamp), near_end)
+
+    # Wherever the darkness meets lit floor, there's a line.
+    for a, b in sides:
+        middle = [Fraction(start + end, 2) for start, end in zip(a, b)]
+        for step in (Fraction(1, 10**9), Fraction(-1, 10**9)):
+            beside = (middle[0] + step * (b[1] - a[1]), middle[1] - step * (b[0] - a[0]))
+            is_floor = sum(holds(ring, beside) for ring in rings) == 1
+            if is_floor and not all(is_hidden(shadows(walls, lamp), beside) for lamp in lamps):
+                assert any(is_on(line, middle) for line in lines)
+
+
 def names(letters):
     return ", ".join(letters[:-1]) + " and " + letters[-1]
 
@@ -325,6 +355,8 @@ def check(seed, count):
     [ring] = find(wrong, "ring")
     center = (float(ring.get("cx")) + 1e-3, float(ring.get("cy")) + 2e-3)
     assert any(holds(part, center) for part in dark) and any(holds(part, center) for part in drawn)
+
+    check_ruler_lines(wrong, tempting, dark)
 
     # A dot at the ring's center is on the floor and dark, and it shows against what's lit.
     x, y = float(ring.get("cx")), float(ring.get("cy"))
