@@ -23,7 +23,8 @@ pub fn Puzzle.of(division: Division) -> Puzzle {
   telltales = dots.find_telltale_dots(division) else fail Rejection.sliver
   tempting = cover.find_most_tempting(division.pieces, lamps.count(answer))
     else fail Rejection.no_wrong_answer
-  dark_corner = dots.find_dark_dot(division, tempting) else fail Rejection.sliver
+  dark_corner = dots.find_dark_dot(division, tempting)
+    else panic("the same search found a telltale for every wrong answer")
   Puzzle { division, answer, tempting, dark_corner, telltales }
 }
 
