@@ -40,9 +40,10 @@ point whose coordinates are 64-bit fractions:
 - The tempting answer leaves such a dot at the place that the key is given to ring. The pieces that
   it's given to paint dark are dark, and the rest of the floor is lit.
 
-A point on the very edge of a shadow counts as both lit and dark in these claims. "Floor" means on
-the grid, and an odd number of walls from the street. That a plan off the grid is refused is only
-tested.
+A point that's exactly in line with a wall, or with a lamp and a corner, may count as both lit and
+dark in these claims. That happens at the very edge of a shadow, and on a line through two corners
+of a shelf, but never over an area. "Floor" means on the grid, and an odd number of walls from the
+street. That a plan off the grid is refused is only tested.
 
 The search also checks each puzzle for five near misses and two lamps that take thought, going by the
 pieces and their areas, and tries another room if it lacks them. It's proved to return no other kind.
@@ -56,13 +57,13 @@ pieces and their areas, and tries another room if it lacks them. It's proved to 
   seed and the number of lamps, and nothing else.
 
 **Only tested:**
-- That the pages show what was worked out. The proofs go by a polygon's edges, and stop before its
-  corners are rounded and drawn. test/pages.py solves the puzzle again from the saved pictures. It
-  also checks the sheet's words, boxes and scale, which is what makes the dot 3 mm on paper, and the
-  key's labels and paint.
+- That the pages and the printed answer show what was worked out. The proofs go by a polygon's
+  edges, and stop before its corners are rounded and drawn. test/pages.py solves the puzzle again
+  from the saved pictures. It also checks the sheet's words, boxes and scale, which is what makes
+  the dot 3 mm on paper, and the key's labels, paint and ruler lines.
 - That areas are measured correctly, and that pieces don't overlap. The choice of the tempting answer,
   its percentage and the near misses rest on that. test/pages.py works out all three again from the
   sheet.
 - That sockets keep their distances and are lettered from left to right, and how pages are saved.
-- That the search ends, and that its puzzle passes the audit. All of 2,100 did, and the slowest took
-  5 seconds.
+- That the search ends, and that its puzzle passes the audit. All of 9,000 did, and the slowest took
+  6 seconds.
