@@ -1,21 +1,28 @@
 # Notes
 
 ## Open questions about the spec
-- **Which wrong answers must be visibly wrong?** The spec doesn't limit them, so it's all of them:
-  any set of sockets, of any size, that doesn't light the whole floor.
-- **How small is "an invisible sliver"?** Here, it's darkness that has no room for a dot 3 mm across
-  on the puzzle sheet, printed at full size.
-- **Which wrong answer is "the most tempting"?** Here, it's the one that has as many lamps as the
-  right answer and lights the most floor.
+- **What is "the word and"?** Here, it's in any case, and stands between spaces or commas. So
+  "B AND H" is read, but "BandH" and "hand" are refused.
+- **Can a name be empty, or have a colon in it?** Here, neither. A line ends its name at the first
+  colon, so two pupils on one line are refused, and not marked as one.
+- **Is a class file that isn't UTF-8 unreadable?** Here, it is (exit 1), since a guess could misspell
+  a name. A byte-order mark is skipped.
 
 ## Rules that must always hold
 1. The answer lights the whole floor.
 2. No smaller set of the marked sockets does, and no other set of the same size, so a pupil who is
    right always agrees with the key.
 3. Light never passes through a wall or a shelf.
-4. Every wrong answer leaves a dark patch that's big enough to see.
-5. The wrong answer in the key is the most tempting one, and the corner shown dark really is dark.
+4. Every wrong answer, of any size, that doesn't light the whole floor leaves a dark patch with room
+   for a dot 3 mm across on the sheet. The dot is smaller on the key's smaller plan.
+5. The wrong answer in the key is the most tempting one: it has as many lamps as the right answer,
+   and lights the most floor. The corner shown dark really is dark.
 6. The puzzle sheet and the key show the same shop, and the sheet doesn't give the answer away.
+7. Seeds last: a seed and a number of lamps always give the puzzle that they give today.
+8. A pupil is marked right exactly when their sockets are the key's. Any other answer misses a spot,
+   or lights the whole floor with too many lamps. A line with no letters is no answer.
+9. What a pupil is told or shown is dark really is dark with their lamps, and the rest is lit.
+10. A pupil's page doesn't give the answer away, and says nothing of another pupil.
 
 ## Other rules that a user would notice
 - The sheet says how many lamps the answer has.
@@ -29,5 +36,31 @@
 - A seed is a whole number from 0 up. With none, the command picks one below a million. It's in the
   file names and at the foot of each page.
 - The `--out` folder is made if it's missing, and may be reached through links. Pages of the same
-  name are replaced.
-- The exit code is 2 for a wrong option, and 1 if a page can't be saved.
+  name are replaced, and nothing is deleted, not even a pupil's page from an earlier marking.
+- The exit code is 2 for a wrong option, and 1 if a page can't be saved. Pages saved before that one
+  stay, so a sheet may be left without its key. No answer or marks are printed then.
+
+### Marking
+- `--mark` needs `--seed` and `--lamps`, or exits with 2 and names what's missing. It saves no sheet
+  or key.
+- Each line of the class file has a name, a colon, and letters A to L (or none) in any case or order.
+  Spaces of any kind, commas, repeats and the word "and" are ignored among the letters. Names are
+  trimmed, and may repeat. Blank lines are skipped, Windows line ends are accepted, and an empty file
+  is a class of none.
+- The first line of any other form is exit 2, with "line N", blank lines counted. An unreadable file
+  is exit 1, with its name. Neither prints marks or saves anything.
+- A set of sockets is scarce if some area is lit by exactly those, and none by only some of them. Each
+  has one spot, with room for the dot and lit by exactly those. Spots are numbered from 1, fewest
+  sockets first, then alphabetically. An answer misses a spot if it has none of its sockets.
+- It prints the pages saved, the teacher's first, then each pupil's mark in the file's order, the
+  number right, and the missed spots, most missed first and ties by number. Percentages round down.
+- "No answer" misses no spot. Only a pupil who misses one gets a page, which is numbered by their
+  place among all the pupils.
+- A name is shown as typed, and shrunk to fit its page. A control character other than a tab is
+  printed as �, so that a name can't rewrite the marks on a terminal.
+
+### Looks, on the key and the marking pages
+- Rings stay clear of text. A socket's letter moves aside for one.
+- Empty sockets and their letters are easy to read, also in the dark.
+- A dashed line runs from a lamp, and stops at the last darkness that it borders.
+- In the answer's picture, floor that one far lamp lights is plainly colored.
