@@ -63,13 +63,15 @@ pub fn Convex.inner_point(self) -> ExactPoint {
   }
 }
 
-// True if some length of the segment runs along an edge.
-pub fn Convex.borders(self, segment: Segment) -> Bool {
+// If some length of the segment runs along an edge, this is where that length ends.
+pub fn Convex.end_of_border(self, segment: Segment) -> ExactPoint? {
   direction = segment.line.direction()
-  on_line = @corners.filter(corner => segment.line.side(corner.at) == 0)
-  on_line.size == 2
-    and on_line.any(corner => geometry.lead(direction, corner.at, segment.from) > 0)
-    and on_line.any(corner => geometry.lead(direction, corner.at, segment.to) < 0)
+  [one, other] = @corners.filter(corner => segment.line.side(corner.at) == 0) else return none
+  is_in_order = geometry.lead(direction, other.at, one.at) > 0
+  (first, last) = if is_in_order { (one.at, other.at) } else { (other.at, one.at) }
+  if geometry.lead(direction, last, segment.from) <= 0 { return none }
+  if geometry.lead(direction, first, segment.to) >= 0 { return none }
+  if geometry.lead(direction, last, segment.to) < 0 { last } else { segment.to }
 }
 
 // True if the whole polygon is on the left of the line, or on it.

@@ -20,10 +20,20 @@ test "a segment that only touches, or that points at the polygon from outside, c
   expect areas_after_cut(at(3, 9), at(3, 6)) == [36.0]
 }
 
+fn border_end(from: Point, to: Point) -> Position? {
+  square().end_of_border(Segment.between(from, to)).map(end => end.position())
+}
+
 test "a segment borders a polygon only if it shares some of an edge" {
-  expect square().borders(Segment.between(at(4, 0), at(9, 0)))
-  expect not square().borders(Segment.between(at(6, 0), at(9, 0)))
-  expect not square().borders(Segment.between(at(-1, 1), at(1, -1)))
+  expect border_end(at(4, 0), at(9, 0)) is not none
+  expect border_end(at(6, 0), at(9, 0)) is none and border_end(at(9, 0), at(6, 0)) is none
+  expect border_end(at(-1, 1), at(1, -1)) is none
+}
+
+test "a border ends where the edge or the segment does, whichever is first" {
+  expect border_end(at(4, 0), at(9, 0)) == at(6, 0).position()
+  expect border_end(at(9, 0), at(4, 0)) == at(4, 0).position()
+  expect border_end(at(9, 0), at(-2, 0)) == at(0, 0).position()
 }
 
 test "the parts fill the polygon, and no segment runs inside one" (

@@ -54,3 +54,8 @@ pub fn Division.with_socket(self, socket: Point) -> Division {
 }
 
 pub fn Division.sockets(self) -> List<Point> { @reaches.map(reach => reach.lamp) }
+
+// The floor that these lamps leave dark.
+pub fn Division.dark_pieces(self, chosen: Lamps) -> List<Piece> {
+  @pieces.filter(piece => not lamps.share_any(piece.lit_by, chosen))
+}

@@ -1,12 +1,13 @@
 // The parts of a picture that the puzzle sheet and the key share. A page is measured in
 // millimeters, and a plan on it in squares.
 import markup
-import ./geometry { Point, Position }
+import ./geometry { Point, Position, Segment }
 import ./lamps { Socket }
 import ./shop { Shop }
 
 pub const ink = "#26222e"
 pub const faint_ink = "#6b6675"
+pub const alert = "#d6261c"
 
 // Mid tones, so that darkness beside a wall or a shelf still stands out in a black and white copy.
 const wall_color = "#85808f"
@@ -36,6 +37,11 @@ pub fn y_of(position: Position) -> Text { number(F64(shop.height) - position.y) 
 
 pub fn points(corners: [Position]) -> Text {
   corners.map(corner => "{x_of(corner)},{y_of(corner)}").join(" ")
+}
+
+// The `d` of a path.
+pub fn lines(segments: [Segment]) -> Text {
+  segments.map(segment => "M{points([segment.from.position(), segment.to.position()])}").join("")
 }
 
 fn grid_points(corners: [Point]) -> Text { points(corners.map(corner => corner.position())) }

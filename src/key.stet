@@ -1,17 +1,13 @@
 // The teacher's key: the answer, the most tempting wrong answer, and what each socket reaches.
 import markup
-import ./cover
-import ./division { Piece }
-import ./drawing { Frame, faint_ink, ink, number, x_of, y_of }
-import ./geometry { Position }
+import ./darkness
+import ./drawing { Frame, alert, faint_ink, ink, number, x_of, y_of }
 import ./lamps { Lamps, Socket }
 import ./puzzle { Puzzle }
 
 const lamp_colors: List<Text> = ["#f59300", "#1f8fdd", "#e5487f", "#22a565", "#8d5be0"]
 const lamplight = "#fff0b8"
-const darkness = "#0c0828"
 const shade = "#3c3757"
-const alert = "#d6261c"
 
 // Each of the answer's lamps keeps one color all over the page.
 fn color_of(puzzle: Puzzle, socket: Socket) -> Text? {
@@ -22,8 +18,6 @@ fn lit_polygon(puzzle: Puzzle, socket: Socket, color: Str, opacity: F64) -> Html
   corners = drawing.points(puzzle.division.reaches[socket].outline())
   "<polygon class='reach' points='{corners}' fill='{color}' fill-opacity='{number(opacity)}'/>\n"
 }
-
-fn line(from: Position, to: Position) -> Text { "M{drawing.points([from, to])}" }
 
 // The sockets with a lamp are marked in full, and the empty ones faintly.
 fn socket_marks(puzzle: Puzzle, chosen: Lamps, color: fn(Socket) -> Text) -> List<Html> {
@@ -47,14 +41,13 @@ fn socket_marks(puzzle: Puzzle, chosen: Lamps, color: fn(Socket) -> Text) -> Lis
 fn glow(puzzle: Puzzle, socket: Socket, color: Str) -> Html {
   reach = puzzle.division.reaches[socket]
   lamp = reach.lamp.position()
-  edges = reach.shadow_edges().map(edge => line(edge.from.position(), edge.to.position()))
   """
     <radialGradient id="glow-{socket}" gradientUnits="userSpaceOnUse" cx="{x_of(lamp)}" cy="{y_of(lamp)}" r="16">
     <stop stop-color="{color}" stop-opacity="0.7"/>
     <stop offset="0.3" stop-color="{color}" stop-opacity="0.3"/>
     <stop offset="1" stop-color="{color}" stop-opacity="0.1"/>
     </radialGradient>
-    {lit_polygon(puzzle, socket, "url(#glow-{socket})", 1.0)}<path d="{edges.join("")}" stroke="{color}" stroke-width="0.07"/>
+    {lit_polygon(puzzle, socket, "url(#glow-{socket})", 1.0)}<path d="{drawing.lines(reach.shadow_edges())}" stroke="{color}" stroke-width="0.07"/>
 
     """
 }
@@ -74,38 +67,10 @@ fn answer_panel(puzzle: Puzzle) -> Html {
     """
 }
 
-// The ruler lines, from a lamp past a corner, that the darkness ends at.
-fn ruler_lines(puzzle: Puzzle, dark: [Piece]) -> Text {
-  var path = ""
-  for socket in lamps.sockets(puzzle.tempting) {
-    reach = puzzle.division.reaches[socket]
-    for edge in reach.shadow_edges() {
-      if dark.any(piece => piece.shape.borders(edge)) {
-        path.add(line(reach.lamp.position(), edge.to.position()))
-      }
-    }
-  }
-
-  path
-}
-
-// Rounded down, so that a wrong answer is never said to light 100%.
-fn percent_lit(pieces: [Piece], chosen: Lamps) -> Text {
-  floor_area = cover.dark_area(pieces, 0)
-  hundredths = (floor_area - cover.dark_area(pieces, chosen)) * 10_000 / floor_area
-  "{hundredths / 100}.{(hundredths % 100).zero_pad(2)}%"
-}
-
 fn tempting_panel(puzzle: Puzzle) -> Html {
-  pieces = puzzle.division.pieces
-  dark = puzzle.dark_pieces()
-
-  // One path for all the pieces, since separate shapes would show seams.
-  dark_path = dark.map(piece => "M{drawing.points(piece.shape.outline())}Z").join("")
   center = puzzle.dark_corner.center
   marks: Html = """
-    <path class="dark" d="{dark_path}" fill="{darkness}"/>
-    <path class="ruler" d="{ruler_lines(puzzle, dark)}" stroke="{alert}" stroke-width="0.07" stroke-dasharray="0.3 0.15"/>
+    {darkness.draw(puzzle.division, puzzle.tempting)}
     <circle class="ring" cx="{x_of(center)}" cy="{y_of(center)}" r="1.25" fill="none" stroke="{alert}" stroke-width="0.14"/>
     {socket_marks(puzzle, puzzle.tempting, _ => lamp_colors[0])}
     """
@@ -113,7 +78,7 @@ fn tempting_panel(puzzle: Puzzle) -> Html {
   frame = Frame { left: 6.0, top: 147.5, square: 3.9 }
   """
     <text x="4" y="139" font-size="4.6" font-weight="bold">The tempting mistake: {lamps.names(puzzle.tempting)}</text>
-    <text x="4" y="144" font-size="3.2">It lights {percent_lit(pieces, puzzle.tempting)} of the floor, but look in the ring. The dashed lines show why.</text>
+    <text x="4" y="144" font-size="3.2">It lights {darkness.percent_lit(puzzle.division, puzzle.tempting)} of the floor, but look in the ring. The dashed lines show why.</text>
     {drawing.plan("tempting", puzzle.division.shop, frame, lamplight, marks)}
     """
 }

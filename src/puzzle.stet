@@ -1,6 +1,6 @@
 // Decides whether a shop and its sockets make a fair puzzle. Only a Puzzle can be drawn.
 import ./cover
-import ./division { Division, Piece }
+import ./division { Division }
 import ./dots { Dot }
 import ./lamps { Lamps }
 
@@ -29,11 +29,6 @@ pub fn Puzzle.of(division: Division) -> Puzzle {
 }
 
 pub fn Puzzle.lamp_count(self) -> Int { lamps.count(@answer) }
-
-// The floor that the tempting answer leaves dark.
-pub fn Puzzle.dark_pieces(self) -> List<Piece> {
-  @division.pieces.filter(piece => not lamps.share_any(piece.lit_by, @tempting))
-}
 
 // A pupil who uses no more lamps than the key does, and disagrees with it, can be shown a dot that
 // none of those lamps touches.

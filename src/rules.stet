@@ -125,24 +125,25 @@ pub proof fn dark_corner_is_dark(puzzle: Puzzle) {
   missed_dot_is_dark(puzzle, Disc.around(corner.center), corner.lit_by, puzzle.tempting)
 }
 
-// Rule 5: the pieces that the key paints dark are dark, and the rest of the floor is lit.
-pub proof fn dark_pieces_are_the_dark_floor(puzzle: Puzzle, point: ExactPoint) {
+// Rules 5 and 9: for any lamps, the pieces that a page paints dark are dark, and the rest of the
+// floor is lit.
+pub proof fn dark_pieces_are_the_dark_floor(puzzle: Puzzle, chosen: Lamps, point: ExactPoint) {
   require audit.is_sound(puzzle)
-  claim if any piece in puzzle.dark_pieces() { piece.shape.holds(point) } {
-    is_left_dark(puzzle, puzzle.tempting, point)
+  claim if any piece in puzzle.division.dark_pieces(chosen) { piece.shape.holds(point) } {
+    is_left_dark(puzzle, chosen, point)
   } else if ruler.is_floor(puzzle.division.shop.walls, point) {
-    is_lit_by(puzzle, puzzle.tempting, point)
+    is_lit_by(puzzle, chosen, point)
   }
 
   prove every piece in puzzle.division.pieces {
     if piece.shape.holds(point) {
-      if lamps.share_any(piece.lit_by, puzzle.tempting) {
-        is_lit_by(puzzle, puzzle.tempting, point)
+      if lamps.share_any(piece.lit_by, chosen) {
+        is_lit_by(puzzle, chosen, point)
       } else {
-        is_left_dark(puzzle, puzzle.tempting, point)
+        is_left_dark(puzzle, chosen, point)
       }
     }
   } by {
-    piece_speaks_for_point(puzzle, piece, puzzle.tempting, point)
+    piece_speaks_for_point(puzzle, piece, chosen, point)
   }
 }

@@ -261,17 +261,23 @@ def is_on(line, point):
     return squared_gap(point, *line) < 1e-7  # The picture's corners are rounded.
 
 
+def borders(line, a, b):
+    """Some length of the side from a to b runs along the line."""
+    shared = [p for p in (a, b, line[1]) if is_on(line, p) and is_on((a, b), p)]
+    return any(math.dist(p, q) > 1e-4 for p, q in itertools.combinations(shared, 2))
+
+
 def check_ruler_lines(panel, lamps, dark):
     rings = rings_of(panel)
     walls = [edge for ring in rings for edge in edges(ring)]
     lines = [points(part) for part in find(panel, "ruler")[0].get("d").split("M")[1:]]
     sides = [(a, b) for ring in dark for a, b in edges(ring) if a != b]
 
-    # Each runs from a lamp, past a corner and along the darkness, to the first wall in its way.
+    # Each runs from a lamp, past a corner and through no wall, and ends along the darkness.
     for line in lines:
         lamp, end = line
-        assert lamp in lamps and any(is_on(wall, end) for wall in walls)
-        assert any(is_on(line, a) and is_on(line, b) for a, b in sides)
+        assert lamp in lamps
+        assert any(is_on((a, b), end) and borders(line, a, b) for a, b in sides)
         corner = next(corner for corner, _ in walls if is_on(line, corner))
         share = Fraction(0.999 * math.dist(lamp, end) / math.dist(lamp, corner))
         near_end = [start + share * (past - start) for start, past in zip(lamp, corner)]
@@ -382,3 +388,5 @@ for seed in sys.argv[1:] or [2**63 - 1]:
     for count in (3, 4, 5):
         print(f"checking shop {seed} with {count} lamps", flush=True)
         check(seed, count)
+
+check(7, 5)  # D's line borders a small patch, far from the wall that it would reach.

@@ -1,0 +1,42 @@
+// The floor that a set of lamps leaves dark, and how a page shows it.
+import markup
+import ./cover
+import ./division { Division }
+import ./drawing { alert }
+import ./geometry { ExactPoint, Segment }
+import ./lamps { Lamps }
+
+const dark_color = "#0c0828"
+
+// Rounded down, so that a wrong answer is never said to light 100%.
+pub fn percent_lit(division: Division, chosen: Lamps) -> Text {
+  floor_area = cover.dark_area(division.pieces, 0)
+  hundredths = (floor_area - cover.dark_area(division.pieces, chosen)) * 10_000 / floor_area
+  "{hundredths / 100}.{(hundredths % 100).zero_pad(2)}%"
+}
+
+// Each runs from a lamp past a corner, and stops at the last darkness that it borders.
+fn ruler_lines(division: Division, chosen: Lamps) -> List<Segment> {
+  dark = division.dark_pieces(chosen)
+  var lines = List<Segment>()
+  for socket in lamps.sockets(chosen) {
+    reach = division.reaches[socket]
+    for edge in reach.shadow_edges() {
+      ends: List<ExactPoint> = dark.filter_map(piece => piece.shape.end_of_border(edge))
+      last = ends.max_by(end => end.position().distance_to(reach.lamp.position())) else continue
+      lines.push(Segment { ..edge, from: reach.lamp.exact(), to: last })
+    }
+  }
+
+  lines
+}
+
+// The dark floor and the dashed lines that bound it, to go on a plan.
+pub fn draw(division: Division, chosen: Lamps) -> Html {
+  // One path for all the pieces, since separate shapes would show seams.
+  shapes = division.dark_pieces(chosen).map(piece => "M{drawing.points(piece.shape.outline())}Z")
+  """
+    <path class="dark" d="{shapes.join("")}" fill="{dark_color}"/>
+    <path class="ruler" d="{drawing.lines(ruler_lines(division, chosen))}" stroke="{alert}" stroke-width="0.07" stroke-dasharray="0.3 0.15"/>
+    """
+}
