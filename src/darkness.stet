@@ -33,10 +33,8 @@ fn ruler_lines(division: Division, chosen: Lamps) -> List<Segment> {
 
 // The dark floor and the dashed lines that bound it, to go on a plan.
 pub fn draw(division: Division, chosen: Lamps) -> Html {
-  // One path for all the pieces, since separate shapes would show seams.
-  shapes = division.dark_pieces(chosen).map(piece => "M{drawing.points(piece.shape.outline())}Z")
   """
-    <path class="dark" d="{shapes.join("")}" fill="{dark_color}"/>
+    <path class="dark" d="{drawing.patches(division.dark_pieces(chosen))}" fill="{dark_color}"/>
     <path class="ruler" d="{drawing.lines(ruler_lines(division, chosen))}" stroke="{alert}" stroke-width="0.07" stroke-dasharray="0.3 0.15"/>
     """
 }

@@ -1,6 +1,7 @@
 // The parts of a picture that the puzzle sheet and the key share. A page is measured in
 // millimeters, and a plan on it in squares.
 import markup
+import ./division { Piece }
 import ./geometry { Point, Position, Segment }
 import ./lamps { Socket }
 import ./shop { Shop }
@@ -42,6 +43,11 @@ pub fn points(corners: [Position]) -> Text {
 // The `d` of a path.
 pub fn lines(segments: [Segment]) -> Text {
   segments.map(segment => "M{points([segment.from.position(), segment.to.position()])}").join("")
+}
+
+// The `d` of one path for all the pieces, since separate shapes would show seams.
+pub fn patches(pieces: [Piece]) -> Text {
+  pieces.map(piece => "M{points(piece.shape.outline())}Z").join("")
 }
 
 fn grid_points(corners: [Point]) -> Text { points(corners.map(corner => corner.position())) }

@@ -45,16 +45,23 @@ fn glow(puzzle: Puzzle, socket: Socket, color: Str) -> Html {
     <radialGradient id="glow-{socket}" gradientUnits="userSpaceOnUse" cx="{x_of(lamp)}" cy="{y_of(lamp)}" r="16">
     <stop stop-color="{color}" stop-opacity="0.7"/>
     <stop offset="0.3" stop-color="{color}" stop-opacity="0.3"/>
-    <stop offset="1" stop-color="{color}" stop-opacity="0.1"/>
+    <stop offset="1" stop-color="{color}" stop-opacity="0.15"/>
     </radialGradient>
     {lit_polygon(puzzle, socket, "url(#glow-{socket})", 1.0)}<path d="{drawing.lines(reach.shadow_edges())}" stroke="{color}" stroke-width="0.07"/>
 
     """
 }
 
+// Far from its lamp a glow is nearly white, so floor that has no other light gets a second coat.
+fn second_coat(puzzle: Puzzle, socket: Socket, color: Str) -> Html {
+  alone = puzzle.division.pieces.filter(piece => piece.lit_by & puzzle.answer == lamps.only(socket))
+  "<path class='alone' d='{drawing.patches(alone)}' fill='{color}' fill-opacity='0.3'/>\n"
+}
+
 fn answer_panel(puzzle: Puzzle) -> Html {
   var marks = List<Html>()
   for rank, socket in lamps.sockets(puzzle.answer) {
+    marks.push(second_coat(puzzle, socket, lamp_colors[rank]))
     marks.push(glow(puzzle, socket, lamp_colors[rank]))
   }
 

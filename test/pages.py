@@ -346,6 +346,16 @@ def check(seed, count):
     assert len(set(colors)) == count
     assert [{stop.get("stop-color") for stop in glow} for glow in glows] == [{c} for c in colors]
 
+    # Floor that just one of them lights has at least 40% of that lamp's color, however far off it is.
+    for letter, color, glow, coat in zip(answer, colors, glows, find(right, "alone"), strict=True):
+        others = [sockets[other] for other in answer if other != letter]
+        parts = [points(part, float) for part in coat.get("d").split("Z")[:-1]]
+        assert abs(sum(map(area, left_dark(floor, walls, others))) - sum(map(area, parts))) < 0.01
+        alone = lit[letter].difference(*(lit[other] for other in answer if other != letter))
+        assert all(any(holds(part, probe) for part in parts) for probe in sorted(alone)[::23])
+        faintest = min(float(stop.get("stop-opacity")) for stop in glow)
+        assert coat.get("fill") == color and (1 - faintest) * (1 - float(coat.get("fill-opacity"))) < 0.6
+
     # No other set of that size lights everything, and so no smaller one does.
     for chosen in itertools.combinations(sockets, count):
         lights_all = len(set().union(*(lit[letter] for letter in chosen))) == len(probes)
