@@ -74,7 +74,7 @@ pub fn plan(id: Str, plan: Shop, frame: Frame, floor_color: Str, marks: Html) ->
 }
 
 // A socket's letter goes on whichever side is furthest from the walls.
-fn letter_position(plan: Shop, socket: Point) -> Position {
+pub fn letter_position(plan: Shop, socket: Point) -> Position {
   center = socket.position()
   sides = [(0.68, 0.68), (-0.68, 0.68), (0.68, -0.68), (-0.68, -0.68), (0.85, 0.0), (-0.85, 0.0)]
   places = sides.map(((x, y)) => Position { x: center.x + x, y: center.y + y })
@@ -83,10 +83,10 @@ fn letter_position(plan: Shop, socket: Point) -> Position {
 }
 
 // A ring with a pinpoint at its center to lay the ruler on, and the socket's letter.
-pub fn socket(plan: Shop, socket: Socket, place: Point, fill: Str) -> Html {
+pub fn socket(plan: Shop, socket: Socket, place: Point) -> Html {
   (center, label) = (place.position(), letter_position(plan, place))
   """
-    <circle class="socket" cx="{x_of(center)}" cy="{y_of(center)}" r="0.34" fill="{fill}" stroke="{ink}" stroke-width="0.06"/>
+    <circle class="socket" cx="{x_of(center)}" cy="{y_of(center)}" r="0.34" fill="white" stroke="{ink}" stroke-width="0.06"/>
     <circle cx="{x_of(center)}" cy="{y_of(center)}" r="0.07"/>
     <text x="{x_of(label)}" y="{y_of(label)}" dy="0.3" font-size="0.85" font-weight="bold" text-anchor="middle">{lamps.letter(socket)}</text>
 

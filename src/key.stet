@@ -2,7 +2,8 @@
 import markup
 import ./darkness
 import ./drawing { Frame, alert, faint_ink, ink, number, x_of, y_of }
-import ./lamps { Lamps, Socket }
+import ./lamps { Socket }
+import ./overlay
 import ./puzzle { Puzzle }
 
 const lamp_colors: List<Text> = ["#f59300", "#1f8fdd", "#e5487f", "#22a565", "#8d5be0"]
@@ -17,24 +18,6 @@ fn color_of(puzzle: Puzzle, socket: Socket) -> Text? {
 fn lit_polygon(puzzle: Puzzle, socket: Socket, color: Str, opacity: F64) -> Html {
   corners = drawing.points(puzzle.division.reaches[socket].outline())
   "<polygon class='reach' points='{corners}' fill='{color}' fill-opacity='{number(opacity)}'/>\n"
-}
-
-// The sockets with a lamp are marked in full, and the empty ones faintly.
-fn socket_marks(puzzle: Puzzle, chosen: Lamps, color: fn(Socket) -> Text) -> List<Html> {
-  var marks = List<Html>()
-  for socket, place in puzzle.division.sockets() {
-    if lamps.has(chosen, socket) {
-      marks.push(
-        "<g class='lamp'>{drawing.socket(puzzle.division.shop, socket, place, color(socket))}</g>\n"
-      )
-    } else {
-      marks.push(
-        "<g opacity='0.3'>{drawing.socket(puzzle.division.shop, socket, place, "none")}</g>\n"
-      )
-    }
-  }
-
-  marks
 }
 
 // The color fades away from the lamp, since flat tints turn to mud where several overlap.
@@ -65,7 +48,9 @@ fn answer_panel(puzzle: Puzzle) -> Html {
     marks.push(glow(puzzle, socket, lamp_colors[rank]))
   }
 
-  marks.append(socket_marks(puzzle, puzzle.answer, socket => color_of(puzzle, socket) else "white"))
+  marks.append(
+    overlay.sockets(puzzle.division, puzzle.answer, socket => color_of(puzzle, socket) else "white")
+  )
   frame = Frame { left: 6.0, top: 29.0, square: 3.9 }
   """
     <text x="4" y="21" font-size="4.6" font-weight="bold">The answer: {lamps.names(puzzle.answer)}</text>
@@ -79,7 +64,7 @@ fn tempting_panel(puzzle: Puzzle) -> Html {
   marks: Html = """
     {darkness.draw(puzzle.division, puzzle.tempting)}
     <circle class="ring" cx="{x_of(center)}" cy="{y_of(center)}" r="1.25" fill="none" stroke="{alert}" stroke-width="0.14"/>
-    {socket_marks(puzzle, puzzle.tempting, _ => lamp_colors[0])}
+    {overlay.sockets(puzzle.division, puzzle.tempting, _ => lamp_colors[0])}
     """
 
   frame = Frame { left: 6.0, top: 147.5, square: 3.9 }

@@ -25,7 +25,7 @@ fn answer_boxes(lamp_count: Int) -> List<Html> {
 
 pub fn draw(plan: Shop, sockets: [Point], lamp_count: Int, seed: Int) -> Html {
   var marks = List<Html>()
-  for socket, place in sockets { marks.push(drawing.socket(plan, socket, place, "white")) }
+  for socket, place in sockets { marks.push(drawing.socket(plan, socket, place)) }
 
   body: Html = """
     <text x="124" y="11" font-size="3.6">Name</text>

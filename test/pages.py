@@ -293,6 +293,22 @@ def check_ruler_lines(panel, lamps, dark):
                 assert any(is_on(line, middle) for line in lines)
 
 
+def check_sockets_are_readable(panel):
+    """Sockets and letters are dark on a white edge, at full strength, and over all the paint."""
+    marks = [each for each in panel if each.get("class") in ("lamp", "empty")]
+    painted = [each for each in panel if each.tag.endswith(("}path", "}polygon"))]
+    assert len(marks) == 12 and list(panel).index(painted[-1]) < list(panel).index(marks[0])
+    for mark in marks:
+        edge, socket, _, letter = mark
+        assert not any("opacity" in name for each in mark.iter() for name in each.attrib)
+        assert (socket.get("fill") == "none") == (mark.get("class") == "empty")
+        assert brightness(socket.get("stroke")) < 0.2 and brightness(letter.get("fill")) < 0.2
+        assert edge.get("stroke") == letter.get("stroke") == "white"
+        assert all(edge.get(name) == socket.get(name) for name in ("cx", "cy", "r"))
+        assert float(edge.get("stroke-width")) > 2 * float(socket.get("stroke-width"))
+        assert letter.get("paint-order") == "stroke" and float(letter.get("stroke-width")) >= 0.2
+
+
 def names(letters):
     return ", ".join(letters[:-1]) + " and " + letters[-1]
 
@@ -315,6 +331,9 @@ def check(seed, count):
     assert list(sockets) == list("ABCDEFGHIJKL")
     assert all(rings_of(panel) == rings and sockets_of(panel) == sockets for panel in (right, wrong))
     assert len({each.get("fill") for each in find(sheet, "socket")}) == 1
+
+    check_sockets_are_readable(right)
+    check_sockets_are_readable(wrong)
 
     # The answer leaves nothing dark, however small.
     answer = lamps_of(right)
