@@ -1,7 +1,8 @@
 // The teacher's key: the answer, the most tempting wrong answer, and what each socket reaches.
 import markup
 import ./darkness
-import ./drawing { Frame, alert, faint_ink, ink, number, x_of, y_of }
+import ./drawing { Frame, faint_ink, ink, number, x_of, y_of }
+import ./labels { Circle }
 import ./lamps { Socket }
 import ./overlay
 import ./puzzle { Puzzle }
@@ -48,8 +49,13 @@ fn answer_panel(puzzle: Puzzle) -> Html {
     marks.push(glow(puzzle, socket, lamp_colors[rank]))
   }
 
-  marks.append(
-    overlay.sockets(puzzle.division, puzzle.answer, socket => color_of(puzzle, socket) else "white")
+  marks.push(
+    overlay.draw(
+      puzzle.division,
+      puzzle.answer,
+      [],
+      socket => color_of(puzzle, socket) else "white",
+    )
   )
   frame = Frame { left: 6.0, top: 29.0, square: 3.9 }
   """
@@ -60,17 +66,17 @@ fn answer_panel(puzzle: Puzzle) -> Html {
 }
 
 fn tempting_panel(puzzle: Puzzle) -> Html {
-  center = puzzle.dark_corner.center
+  ring = Circle { center: puzzle.dark_corner.center, radius: 1.2 }
   marks: Html = """
     {darkness.draw(puzzle.division, puzzle.tempting)}
-    <circle class="ring" cx="{x_of(center)}" cy="{y_of(center)}" r="1.25" fill="none" stroke="{alert}" stroke-width="0.14"/>
-    {overlay.sockets(puzzle.division, puzzle.tempting, _ => lamp_colors[0])}
+    {overlay.draw(puzzle.division, puzzle.tempting, [ring], _ => lamp_colors[0])}
     """
 
-  frame = Frame { left: 6.0, top: 147.5, square: 3.9 }
+  // The ring may stick out 3.7 mm beyond the grid, so the words above and below leave it that much.
+  frame = Frame { left: 6.0, top: 146.2, square: 3.9 }
   """
-    <text x="4" y="139" font-size="4.6" font-weight="bold">The tempting mistake: {lamps.names(puzzle.tempting)}</text>
-    <text x="4" y="144" font-size="3.2">It lights {darkness.percent_lit(puzzle.division, puzzle.tempting)} of the floor, but look in the ring. The dashed lines show why.</text>
+    <text x="4" y="136.5" font-size="4.6" font-weight="bold">The tempting mistake: {lamps.names(puzzle.tempting)}</text>
+    <text x="4" y="141.5" font-size="3.2">It lights {darkness.percent_lit(puzzle.division, puzzle.tempting)} of the floor, but look in the ring. The dashed lines show why.</text>
     {drawing.plan("tempting", puzzle.division.shop, frame, lamplight, marks)}
     """
 }

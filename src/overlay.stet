@@ -1,8 +1,9 @@
 // The marks that go over a painted plan. Each has a white edge, so that it reads on any paint.
 import markup
 import ./division { Division }
-import ./drawing { ink, x_of, y_of }
+import ./drawing { alert, ink, number, x_of, y_of }
 import ./geometry { Position }
+import ./labels { Circle }
 import ./lamps { Lamps, Socket }
 
 fn label(place: Position, words: Str, color: Str) -> Html {
@@ -23,19 +24,27 @@ fn socket_mark(center: Position, lamp_color: Text?) -> Html {
     """
 }
 
-// All the sockets with their letters, and a lamp in each of the chosen ones.
-pub fn sockets(division: Division, chosen: Lamps, color: fn(Socket) -> Text) -> List<Html> {
-  var marks = List<Html>()
-  for socket, place in division.sockets() {
-    (kind, lamp_color): (Text, Text?) = if lamps.has(chosen, socket) {
-      ("lamp", color(socket))
-    } else {
-      ("empty", none)
-    }
+// The circle is the ring's outer edge, so that what keeps out of the circle is clear of the ring.
+fn ring(circle: Circle) -> Html {
+  (x, y, radius) = (x_of(circle.center), y_of(circle.center), number(circle.radius - 0.11))
+  """
+    <circle cx="{x}" cy="{y}" r="{radius}" fill="none" stroke="white" stroke-width="0.22"/>
+    <circle class="ring" cx="{x}" cy="{y}" r="{radius}" fill="none" stroke="{alert}" stroke-width="0.13"/>
 
-    letter = label(drawing.letter_position(division.shop, place), lamps.letter(socket), ink)
-    marks.push("<g class='{kind}'>{socket_mark(place.position(), lamp_color)}{letter}</g>\n")
+    """
+}
+
+// The rings, and all the sockets with their letters and a lamp in each of the chosen ones.
+pub fn draw(division: Division, chosen: Lamps, rings: [Circle], color: fn(Socket) -> Text) -> Html {
+  sockets = division.sockets()
+  letters = labels.for_sockets(division.shop, sockets, rings)
+  var marks = rings.map(circle => ring(circle))
+  for socket, place in sockets {
+    is_lamp = lamps.has(chosen, socket)
+    mark = socket_mark(place.position(), if is_lamp { color(socket) } else { none })
+    letter = label(letters[socket], lamps.letter(socket), ink)
+    marks.push("<g class='{if is_lamp { "lamp" } else { "empty" }}'>{mark}{letter}</g>\n")
   }
 
-  marks
+  Html.join(marks)
 }

@@ -309,6 +309,46 @@ def check_sockets_are_readable(panel):
         assert letter.get("paint-order") == "stroke" and float(letter.get("stroke-width")) >= 0.2
 
 
+def text_boxes(page, panel):
+    """The box of each text on the page or the plan, in millimeters, with room to spare."""
+    left, top, square = frame_of(page, panel)
+    on_plan = tagged(panel, "text")
+    for text in on_plan:
+        x, y = float(text.get("x")), float(text.get("y")) + float(text.get("dy"))
+        size = float(text.get("font-size"))
+        half = size * (0.39 if text.text.isalpha() else 0.28 * len(text.text))
+        corners = (x - half, y - 0.75 * size, x + half, y + 0.05 * size)
+        yield text, [start + square * each for start, each in zip((left, top) * 2, corners)]
+    for text in page:
+        if text.tag.endswith("}text"):  # A line of text is taken to run to the edge of the page.
+            x, y, size = (float(text.get(name)) for name in ("x", "y", "font-size"))
+            yield text, [x, y - 0.91 * size, 190, y + 0.22 * size]
+
+
+def check_rings_are_clear(page, panel, kind="ring"):
+    """Every ring is on the page with no text on it or in it, and no label overlaps other text."""
+    left, top, square = frame_of(page, panel)
+    boxes = dict(text_boxes(page, panel))
+    for ring in find(panel, kind):
+        x, y = left + square * float(ring.get("cx")), top + square * float(ring.get("cy"))
+        radius = square * (float(ring.get("r")) + float(ring.get("stroke-width")) / 2)
+        assert radius <= x <= 190 - radius and radius <= y <= 256 - radius
+        for text, (x0, y0, x1, y1) in boxes.items():
+            assert math.hypot(max(x0 - x, 0, x - x1), max(y0 - y, 0, y - y1)) > radius, text.text
+    for label in tagged(panel, "text"):
+        x0, y0, x1, y1 = boxes[label]
+        assert 0 <= x0 and x1 <= 190
+        touching = [b for b in boxes.values() if b[0] < x1 and x0 < b[2] and b[1] < y1 and y0 < b[3]]
+        assert len(touching) == 1, label.text
+
+    # A letter that has moved aside is still nearest to its own socket.
+    sockets = sockets_of(panel)
+    for label in tagged(panel, "text"):
+        place = (float(label.get("x")), float(label.get("y")))
+        if label.text in sockets:
+            assert min(sockets, key=lambda letter: math.dist(sockets[letter], place)) == label.text
+
+
 def names(letters):
     return ", ".join(letters[:-1]) + " and " + letters[-1]
 
@@ -334,6 +374,7 @@ def check(seed, count):
 
     check_sockets_are_readable(right)
     check_sockets_are_readable(wrong)
+    check_rings_are_clear(key, wrong)
 
     # The answer leaves nothing dark, however small.
     answer = lamps_of(right)
@@ -413,9 +454,8 @@ def check(seed, count):
     assert -1e-4 < lit_percent - Fraction(percent) < 0.0101
 
 
-for seed in sys.argv[1:] or [2**63 - 1]:
-    for count in (3, 4, 5):
-        print(f"checking shop {seed} with {count} lamps", flush=True)
-        check(seed, count)
-
-check(7, 5)  # D's line borders a small patch, far from the wall that it would reach.
+if __name__ == "__main__":
+    for seed in sys.argv[1:] or [2**63 - 1]:
+        for count in (3, 4, 5):
+            print(f"checking shop {seed} with {count} lamps", flush=True)
+            check(seed, count)

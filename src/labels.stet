@@ -1,0 +1,70 @@
+// Finds places on a plan for letters and numbers, clear of the rings and of each other.
+import math { tau }
+import ./drawing
+import ./geometry { Point, Position }
+import ./shop { Shop }
+
+pub data Circle { center: Position, radius: F64 }
+
+// In squares. A letter, or a number of two digits, fits in this radius with its white edge.
+pub const label_radius = 0.65
+
+// Pages leave this much room around the grid.
+const margin = 0.8
+
+const directions = 24
+
+fn is_clear(place: Position, taken: [Circle]) -> Bool {
+  inset = label_radius - margin
+  inset <= place.x <= F64(shop.width) - inset
+    and inset <= place.y <= F64(shop.height) - inset
+    and taken.all(circle => place.distance_to(circle.center) >= circle.radius + label_radius)
+}
+
+// Places all around the circle, at each tenth of a square in a band. Band 0 is next to the circle.
+fn places_in_band(circle: Circle, band: Int) -> List<Position> {
+  var places = List<Position>()
+  for tenths in 9 * band..9 * (band + 1) {
+    distance = circle.radius + label_radius + 0.01 + F64(tenths) / 10.0
+    for direction in 0..directions {
+      angle = tau * F64(direction) / F64(directions)
+      places.push(Position {
+        x: circle.center.x + distance * angle.cos(),
+        y: circle.center.y + distance * angle.sin(),
+      })
+    }
+  }
+
+  places
+}
+
+// A place for the circle's label, in the nearest band with room. It weighs merit against distance.
+fn place_beside(circle: Circle, taken: [Circle], merit: fn(Position) -> F64) -> Position {
+  for band in 0..shop.width {
+    clear = places_in_band(circle, band).filter(place => is_clear(place, taken))
+    return clear.max_by(place => 2.0 * merit(place) - place.distance_to(circle.center))
+      else continue
+  }
+
+  panic("labels and rings can't fill a whole plan")
+}
+
+// How far a label is from the walls, until it's far enough not to touch one.
+fn wall_gap(plan: Shop, place: Position) -> F64 { min(plan.distance_to_walls(place), 0.8) }
+
+fn around_socket(socket: Point) -> Circle { Circle { center: socket.position(), radius: 0.4 } }
+
+// Each letter stands where it does on the sheet, unless a ring is in its way.
+pub fn for_sockets(plan: Shop, sockets: [Point], rings: [Circle]) -> List<Position> {
+  var places = sockets.map(socket => drawing.letter_position(plan, socket))
+  for index, socket in sockets {
+    if is_clear(places[index], rings) { continue }
+    others = (places[..index] + places[index + 1..]).map(place => around_label(place))
+    places[index] =
+      place_beside(around_socket(socket), rings + others, place => wall_gap(plan, place))
+  }
+
+  places
+}
+
+fn around_label(center: Position) -> Circle { Circle { center, radius: label_radius } }

@@ -1,0 +1,24 @@
+import ./samples { at }
+
+// Tenths of a square, from a socket.
+type Offset = Int where -20 <= it <= 20
+
+test "with no ring near it, a letter stands where it does on the sheet" {
+  (plan, sockets) = (samples.furnished(), samples.furnished_sockets())
+  far_ring = Circle { center: at(12, 1).position(), radius: 1.0 }
+  expect for_sockets(plan, sockets, [far_ring])
+    == sockets.map(socket => drawing.letter_position(plan, socket))
+}
+
+test "a letter keeps out of a ring, and stays nearer to its socket than to any other" (
+  across: Offset,
+  up: Offset,
+) {
+  (plan, sockets) = (samples.furnished(), samples.furnished_sockets())
+  for index, socket in sockets {
+    center = Position { x: F64(socket.x) + F64(across) / 10.0, y: F64(socket.y) + F64(up) / 10.0 }
+    letter = for_sockets(plan, sockets, [Circle { center, radius: 1.2 }])[index]
+    expect letter.distance_to(center) >= 1.85
+    expect 0.8 < letter.distance_to(socket.position()) < 2.0
+  }
+}

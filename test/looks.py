@@ -1,0 +1,7 @@
+#!/usr/bin/env python3
+"""Checks the keys that once were hard to read, as pages.py checks any key."""
+import pages
+
+pages.check(1079, 3)  # The dark corner is at the very top of the plan, just under a sentence.
+pages.check(1357, 3)  # Socket A stands in the dark corner, inside the ring.
+pages.check(7, 5)  # D's line borders a small patch, far from the wall. Only B lights the top alcove.
