@@ -1,0 +1,38 @@
+// Reads the file of a class's answers, which has a line such as "Ana: A, D, H and I" for each
+// pupil.
+import unicode
+import ./lamps { Lamps, Socket }
+
+pub data Pupil { name: Text, chosen: Lamps }
+
+pub data BadLine { number: Int }
+
+fn parse_letters(text: Str) -> Lamps? {
+  var chosen: Lamps = 0
+  for word in unicode.split_where(text, character => character.is_space() or character == ',') {
+    if word.equals_no_case_ascii("and") { continue }
+    for letter in word.bytes {
+      chosen |= lamps.only(try Socket.of(Int(letter.lower_ascii()) - 'a'))
+    }
+  }
+
+  chosen
+}
+
+fn parse_line(line: Str) -> Pupil? {
+  (typed_name, letters) = line.cut(':')
+  name = unicode.trim(typed_name)
+  if name.is_empty() { return none }
+  Pupil { name, chosen: try parse_letters(try letters) }
+}
+
+// Fails at the first line that's neither blank nor a pupil's.
+pub fn parse(text: Str) -> List<Pupil> {
+  var pupils = List<Pupil>()
+  for index, line in text.lines() {
+    if unicode.trim(line).is_empty() { continue }
+    pupils.push(parse_line(line) else fail BadLine { number: index + 1 })
+  }
+
+  pupils
+}
