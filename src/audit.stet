@@ -172,7 +172,7 @@ pub spec fn is_sound(puzzle: Puzzle) -> Bool {
     and every reach in puzzle.division.reaches {
       is_true_reach(reach.beams, puzzle.division.shop.walls, reach.lamp)
     }
-    and every dot in puzzle.telltales + [puzzle.dark_corner] {
+    and every dot in puzzle.spots + [puzzle.dark_corner] {
       is_true_dot(Disc.around(dot.center), dot.lit_by, puzzle.division)
     }
 }
@@ -195,7 +195,7 @@ pub fn fault_in(puzzle: Puzzle) -> Fault? {
   }
 
   if not fill_all(division.pieces, Survey.of(division.shop.walls).floor) { return :hole_in_floor }
-  if not are_true_dots(puzzle.telltales + [puzzle.dark_corner], division) { return :false_dot }
+  if not are_true_dots(puzzle.spots + [puzzle.dark_corner], division) { return :false_dot }
 
   none
 }

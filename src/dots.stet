@@ -62,13 +62,15 @@ pub spec fn expose_wrong_answers(dots: [Dot], pieces: [Piece]) -> Bool {
   }
 }
 
-// Returns none if some wrong answer would miss only a sliver.
-pub fn find_telltale_dots(division: Division) -> List<Dot>? {
+// A spot is a dot that's lit by a scarce set of sockets: some piece is lit by exactly those, and
+// none by only some of them. This finds one for each scarce set, in the order that they're
+// numbered. It returns none if some wrong answer would miss only a sliver.
+pub fn find_spots(division: Division) -> List<Dot>? {
   claim if result is some(dots) { expose_wrong_answers(dots, division.pieces) }
 
   // The hardest case for a piece is that every socket which can't light it has a lamp. A dot that
   // stays dark then serves for all the others, so starting with the worst lit needs the fewest.
-  lightings = division.pieces.map(piece => piece.lit_by).sorted_by(set => lamps.count(set))
+  lightings = division.pieces.map(piece => piece.lit_by).sorted_by(set => lamps.rank(set))
   var dots = List<Dot>()
   for index, lit_by in lightings {
     invariant every done in lightings[..index] {

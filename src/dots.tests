@@ -10,7 +10,7 @@ test "a broad shadow holds a dot, and a lit room has none" {
   division = in_elbow([at(9, 3), at(3, 3)])
   expect find_dark_dot(division, 0b01)?.lit_by == 0b10
   expect find_dark_dot(division, 0b10) is none
-  expect find_telltale_dots(division) is not none
+  expect find_spots(division) is not none
 }
 
 fn dot_in_elbow(x: F64, y: F64) -> Dot? {
@@ -36,8 +36,8 @@ test "a room is rejected if a wrong answer misses only a sliver, however long" {
   tall = samples.shop_of(samples.ring([(0, 0), (12, 0), (12, 16), (6, 16), (6, 22), (0, 22)]))
   sliver = Division.of(tall, [at(7, 1), at(3, 3)])
   expect sliver.pieces.any(piece => piece.lit_by == 0b10)
-  expect find_telltale_dots(sliver) is none
-  expect find_telltale_dots(Division.of(tall, [at(9, 1), at(3, 3)])) is not none
+  expect find_spots(sliver) is none
+  expect find_spots(Division.of(tall, [at(9, 1), at(3, 3)])) is not none
 }
 
 test "a ruler agrees that a dark dot is on the floor, and dark all over" (

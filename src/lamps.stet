@@ -51,13 +51,22 @@ pub fn sockets(lamps: Lamps) -> List<Socket> {
   found
 }
 
+// Sorts sets with the fewest sockets first, and then alphabetically.
+pub fn rank(lamps: Lamps) -> Int {
+  // With the bits reversed, A counts for more than all the later letters together.
+  count(lamps) * set_count - Int(u16(lamps).reverse_bits() >> 4)
+}
+
 pub fn letter(socket: Socket) -> Text { "{Char(u8('A' + socket))}" }
+
+// As in "ACK".
+pub fn letters(lamps: Lamps) -> Text { sockets(lamps).map(socket => letter(socket)).join("") }
 
 // As in "A, C and K".
 pub fn names(lamps: Lamps) -> Text {
-  var letters = sockets(lamps).map(socket => letter(socket))
-  last = letters.pop() else return "none"
-  if letters.is_empty() { last } else { "{letters.join(", ")} and {last}" }
+  var words = sockets(lamps).map(socket => letter(socket))
+  last = words.pop() else return "none"
+  if words.is_empty() { last } else { "{words.join(", ")} and {last}" }
 }
 
 expect set_count == 1 << socket_count
@@ -65,4 +74,9 @@ expect names(0) == "none" and names(only(1)) == "B" and names(0b1000_0000_0101) 
 
 test "a set's count is the number of its sockets" {
   for lamps in 0..set_count { expect count(lamps) == sockets(lamps).size }
+}
+
+test "sets rank by their size, and then alphabetically" {
+  sets = List.filled_by(set_count, set => set)
+  expect sets.sorted_by(set => rank(set)) == sets.sorted_by(set => (count(set), letters(set)))
 }

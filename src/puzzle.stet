@@ -11,21 +11,21 @@ pub type Puzzle {
   pub readonly answer: Lamps,
   pub readonly tempting: Lamps,
   pub readonly dark_corner: Dot,  // where the key points, to show that `tempting` is wrong
-  pub readonly telltales: List<Dot>,
+  pub readonly spots: List<Dot>,  // spot 1 is the first
 }
   claim cover.is_answer(@division.pieces, @answer)
   claim cover.is_most_tempting(@division.pieces, @tempting, lamps.count(@answer))
   claim not lamps.share_any(@dark_corner.lit_by, @tempting)
-  claim dots.expose_wrong_answers(@telltales, @division.pieces)
+  claim dots.expose_wrong_answers(@spots, @division.pieces)
 
 pub fn Puzzle.of(division: Division) -> Puzzle {
   answer = cover.find_answer(division.pieces) else fail Rejection.no_single_answer
-  telltales = dots.find_telltale_dots(division) else fail Rejection.sliver
+  spots = dots.find_spots(division) else fail Rejection.sliver
   tempting = cover.find_most_tempting(division.pieces, lamps.count(answer))
     else fail Rejection.no_wrong_answer
   dark_corner = dots.find_dark_dot(division, tempting)
-    else panic("the same search found a telltale for every wrong answer")
-  Puzzle { division, answer, tempting, dark_corner, telltales }
+    else panic("the same search found a spot for every wrong answer")
+  Puzzle { division, answer, tempting, dark_corner, spots }
 }
 
 pub fn Puzzle.lamp_count(self) -> Int { lamps.count(@answer) }
@@ -34,7 +34,7 @@ pub fn Puzzle.lamp_count(self) -> Int { lamps.count(@answer) }
 // none of those lamps touches.
 pub proof fn nobody_is_marked_wrong_unfairly(puzzle: Puzzle, chosen: Lamps) {
   require chosen != puzzle.answer and lamps.count(chosen) <= lamps.count(puzzle.answer)
-  claim any dot in puzzle.telltales { not lamps.share_any(dot.lit_by, chosen) }
+  claim any dot in puzzle.spots { not lamps.share_any(dot.lit_by, chosen) }
 
   prove not cover.lights_all(puzzle.division.pieces, chosen)
 }

@@ -19,3 +19,11 @@ test "a room where a wrong answer misses only a sliver is rejected" {
   shop = samples.shop_of(samples.ring([(0, 0), (12, 0), (12, 16), (6, 16), (6, 22), (0, 22)]))
   expect Puzzle.of(Division.of(shop, [at(7, 1), at(3, 3)])) fails :sliver
 }
+
+test "each scarce set has one spot, with the fewest sockets first and then alphabetically" {
+  puzzle = Puzzle.of(Division.of(samples.furnished(), samples.furnished_sockets()))
+  lightings = Set.of(puzzle.division.pieces.map(piece => piece.lit_by)).keys()
+  scarce = lightings.filter(set => lightings.count(other => other & set == other) == 1)
+  expect puzzle.spots.map(spot => lamps.letters(spot.lit_by))
+    == scarce.map(set => lamps.letters(set)).sorted_by(letters => (letters.size, letters[..]))
+}

@@ -82,7 +82,7 @@ proof fn dark_piece_leaves_dark_patch(puzzle: Puzzle, chosen: Lamps) {
   require audit.is_sound(puzzle), not cover.lights_all(puzzle.division.pieces, chosen)
   claim any dot: Disc { is_dark_patch(puzzle, chosen, dot) }
 
-  if puzzle.telltales.first_where(dot => not lamps.share_any(dot.lit_by, chosen)) is some(dot) {
+  if puzzle.spots.first_where(dot => not lamps.share_any(dot.lit_by, chosen)) is some(dot) {
     missed_dot_is_dark(puzzle, Disc.around(dot.center), dot.lit_by, chosen)
   }
 }
