@@ -63,8 +63,10 @@ pub fn letter(socket: Socket) -> Text { "{Char(u8('A' + socket))}" }
 pub fn letters(lamps: Lamps) -> Text { sockets(lamps).map(socket => letter(socket)).join("") }
 
 // As in "A, C and K".
-pub fn names(lamps: Lamps) -> Text {
-  var words = sockets(lamps).map(socket => letter(socket))
+pub fn names(lamps: Lamps) -> Text { listed(sockets(lamps).map(socket => letter(socket))) }
+
+// As in "1, 3 and 5".
+pub fn listed(take words: List<Text>) -> Text {
   last = words.pop() else return "none"
   if words.is_empty() { last } else { "{words.join(", ")} and {last}" }
 }

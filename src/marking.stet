@@ -1,0 +1,77 @@
+// Marks pupils' answers, and words the marks for the teacher.
+import ./class_list { Pupil }
+import ./darkness
+import ./lamps { Lamps }
+import ./puzzle { Puzzle }
+
+pub type Mark = right | too_many_lamps | no_answer | misses(spot_numbers: List<Int>)
+
+// The numbers of the spots that have none of these sockets.
+fn dark_spots(puzzle: Puzzle, chosen: Lamps) -> List<Int> {
+  var numbers = List<Int>()
+  for index, spot in puzzle.spots {
+    if not lamps.share_any(spot.lit_by, chosen) { numbers.push(index + 1) }
+  }
+
+  numbers
+}
+
+pub fn mark(puzzle: Puzzle, chosen: Lamps) -> Mark {
+  if chosen == puzzle.answer { return :right }
+  if chosen == 0 { return :no_answer }
+  missed = dark_spots(puzzle, chosen)
+  if missed.is_empty() { :too_many_lamps } else { :misses(missed) }
+}
+
+// How many pupils missed each spot, starting with spot 1.
+pub fn miss_counts(puzzle: Puzzle, pupils: [Pupil]) -> List<Int> {
+  var counts = List.filled(puzzle.spots.size, 0)
+  for pupil in pupils {
+    :misses(numbers) = mark(puzzle, pupil.chosen) else continue
+    for number in numbers { counts[number - 1] += 1 }
+  }
+
+  counts
+}
+
+// A control character could move a terminal's cursor, and write over another pupil's mark.
+fn printable(name: Str) -> Text {
+  var shown = ""
+  for character in name.chars {
+    is_control = character is '\u{0}'..='\u{1f}' | '\u{7f}'..='\u{9f}' and character != '\t'
+    shown.push_char(if is_control { '\u{fffd}' } else { character })
+  }
+
+  shown
+}
+
+fn pupil_line(puzzle: Puzzle, pupil: Pupil) -> Text {
+  letters = lamps.letters(pupil.chosen)
+  verdict: Text = match mark(puzzle, pupil.chosen) {
+    :right => "{letters} is right"
+    :too_many_lamps => "{letters} lights it all, but with {lamps.count(pupil.chosen)} lamps"
+    :no_answer => "no answer"
+    :misses(numbers) => {
+      percent = darkness.percent_lit(puzzle.division, pupil.chosen)
+      "{letters} lights {percent}, misses {lamps.listed(numbers.map(number => "{number}"))}"
+    }
+  }
+
+  "{printable(pupil.name)}: {verdict}"
+}
+
+// The lines to print: each pupil's mark, how many were right, and the spots that were missed.
+pub fn report(puzzle: Puzzle, pupils: [Pupil], caption: Str) -> List<Text> {
+  var lines = pupils.map(pupil => pupil_line(puzzle, pupil))
+  right = pupils.count(pupil => mark(puzzle, pupil.chosen) is :right)
+  lines.push("{caption}: {right} of {pupils.size} right.")
+
+  counts = miss_counts(puzzle, pupils)
+  for index in List.filled_by(counts.size, index => index).sorted_by(index => -counts[index]) {
+    if counts[index] == 0 { break }
+    letters = lamps.letters(puzzle.spots[index].lit_by)
+    lines.push("Spot {index + 1}, lit by {letters}: missed by {counts[index]}")
+  }
+
+  lines
+}

@@ -1,0 +1,46 @@
+import ./cover
+import ./division { Division }
+import ./samples { at }
+
+// The answer is B. Spot 1 is up the elbow's arm, and lit by AB. Spot 2 is along it, and lit by BC.
+fn elbow() -> Puzzle {
+  Puzzle.of(Division.of(samples.elbow(), [at(2, 11), at(3, 3), at(7, 1)]))
+}
+
+fn report_on(class: Str) -> Text { report(elbow(), class_list.parse(class), "Elbow").join("\n") }
+
+test "each kind of answer has its own words, and no answer misses no spot" {
+  expect report_on("Ana: B\nBen: C\nCy: CA\nDee:") == """
+    Ana: B is right
+    Ben: C lights 96.66%, misses 1
+    Cy: AC lights it all, but with 2 lamps
+    Dee: no answer
+    Elbow: 1 of 4 right.
+    Spot 1, lit by AB: missed by 1
+    """
+}
+
+test "the most missed spot comes first, and ties go by number" {
+  expect report_on("a: A\nb: C\nc: A")
+    .ends_with("Spot 2, lit by BC: missed by 2\nSpot 1, lit by AB: missed by 1")
+
+  expect report_on("a: A\nb: C")
+    .ends_with("Spot 1, lit by AB: missed by 1\nSpot 2, lit by BC: missed by 1")
+}
+
+test "a name can't send commands to the terminal" {
+  expect report_on("\u{1b}[1AZoë\r\u{9b}\tO'Neil:").starts_with("�[1AZoë��\tO'Neil: no answer\n")
+}
+
+test "every answer to a full puzzle gets the mark that its light earns" {
+  puzzle = Puzzle.of(Division.of(samples.furnished(), samples.furnished_sockets()))
+  for chosen in 0..lamps.set_count {
+    lights_all = cover.lights_all(puzzle.division.pieces, chosen)
+    expect match mark(puzzle, chosen) {
+      :right => lamps.letters(chosen) == "ADHI" and lights_all
+      :too_many_lamps => lights_all and lamps.count(chosen) > 4
+      :no_answer => chosen == 0
+      :misses(numbers) => chosen != 0 and not lights_all and not numbers.is_empty()
+    }
+  }
+}
