@@ -1,29 +1,39 @@
-// Makes one puzzle, and saves its pages.
+// Makes one puzzle, and saves its pages or marks a class's answers to it.
 import cli
 import io
 import markup
 import ./audit
+import ./class_list
 import ./drawing
 import ./key
 import ./lamps
 import ./maker { LampCount }
+import ./marking
 import ./sheet
 
 // Makes a sight-line puzzle: which few lamp sockets light the whole shop?
 data Options {
-  seed: Seed?,           // make this shop again (default: a new one)
-  lamps: LampCount = 4,  // how many lamps the answer has: 3, 4 or 5
-  out: cli.File?,        // the folder to save in (default: the current one)
+  seed: Seed?,  // make this shop again (default: a new one)
+  lamps: LampCount?,  // how many lamps the answer has: 3, 4 or 5 (default: 4)
+  out: cli.File?,  // the folder to save in (default: the current one)
+  mark: cli.File?,  // mark the answers in this file, such as "Ana: ADHI" (needs --seed and --lamps)
 }
 
 type Seed = Int where it >= 0, "can't be negative"
 
 Options is cli.Cli {
-  seed as "-s --seed N", lamps as "-l --lamps N", out as "-o --out FOLDER"
+  seed as "-s --seed N", lamps as "-l --lamps N", out as "-o --out FOLDER", mark as "--mark FILE"
 }
 
 const program = "light-the-shop"
+const usual_lamp_count = 4
 const fresh_seeds = 1_000_000  // short enough to copy from a printed sheet
+
+fn make_folder(out: cli.File?) -> Path {
+  folder: Path = out?.path() else "."
+  if out is not none { io.make_folders(folder) }
+  folder
+}
 
 fn save(folder: Path, name: Str, page: Html) {
   io.save("{folder}/{name}", page.xml())
@@ -42,21 +52,46 @@ fn run(options: Options) {
       and sockets == made.division.reaches.map(reach => reach.lamp)
   }
 
-  folder: Path = options.out?.path() else "."
-  if options.out is not none { io.make_folders(folder) }
-
+  folder = make_folder(options.out)
   seed = options.seed else Random.below(fresh_seeds)
-  puzzle = maker.make(seed, options.lamps)
-  caption = drawing.caption(seed, options.lamps)
-  name = "shop-{seed}-{options.lamps}-lamps"
+  lamp_count = options.lamps else usual_lamp_count
+  puzzle = maker.make(seed, lamp_count)
+  caption = drawing.caption(seed, lamp_count)
+  name = "shop-{seed}-{lamp_count}-lamps"
   (plan, sockets) = (puzzle.division.shop, puzzle.division.sockets())
-  save(folder, "{name}-puzzle.svg", sheet.draw(plan, sockets, options.lamps, seed))
+  save(folder, "{name}-puzzle.svg", sheet.draw(plan, sockets, lamp_count, seed))
   save(folder, "{name}-key.svg", key.draw(puzzle, caption))
   Console.print("{caption}: the answer is {lamps.names(puzzle.answer)}.")
 }
 
+fn mark_class(file: Path, seed: Seed, lamp_count: LampCount) {
+  pupils = class_list.parse(io.read_text(file))
+  puzzle = maker.make(seed, lamp_count)
+  caption = drawing.caption(seed, lamp_count)
+  for line in marking.report(puzzle, pupils, caption) { Console.print(line) }
+}
+
+fn refuse(reason: LogLine) -> u8 { cli.report(cli.invalid(program, reason)) }
+
 fn main() -> u8 {
   options = cli.read<Options>(program) catch e { return cli.report(e) }
-  run(options) catch e { return io.report(1, "light-the-shop: {e}") }
+  {
+    match (options.mark, options.seed, options.lamps) {
+      (none, _, _) => run(options)
+      (some(file), some(seed), some(lamp_count)) => mark_class(file.path(), seed, lamp_count)
+      (_, none, none) => return refuse("--mark needs --seed and --lamps")
+      (_, none, _) => return refuse("--mark needs --seed")
+      (_, _, none) => return refuse("--mark needs --lamps")
+    }
+  } catch e {
+    return match e {
+      class_list.BadLine(line) => io.report(
+        2,
+        "light-the-shop: line {line.number}: expected a name, a colon and letters from A to L",
+      )
+      io.Error(reason) => io.report(1, "light-the-shop: {reason}")
+    }
+  }
+
   0
 }

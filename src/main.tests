@@ -76,3 +76,155 @@ test "a page that can't be saved is reported with 1, and no answer is printed" w
     expect not outcome.stdout.contains(name) and not outcome.stdout.contains("answer")
   })
 }
+
+test "with no number of lamps, the answer has 4" with scenarios {
+  with_tool(() => {
+    expect run_command("--seed 7") == CommandResult {
+      stdout: """
+        Saved shop-7-4-lamps-puzzle.svg
+        Saved shop-7-4-lamps-key.svg
+        Shop 7, 4 lamps: the answer is B, F, G and L.
+
+        """,
+    }
+  })
+}
+
+test "marks a class, in the file's order" with scenarios {
+  with_tool(() => {
+    write_file(
+      "class.txt",
+      """
+        Ana: ADHI
+        Ben: ADIJ
+        Cy: ADHIK
+        Dee:
+        Eli: BDHI
+        Fay: AGIJ
+        Gus: BDHI
+        Hal: DEHI
+        Ida: ADHI
+
+        """,
+    )
+    expect run_command("--seed 1 --lamps 4 --mark class.txt") == CommandResult {
+      stdout: """
+        Ana: ADHI is right
+        Ben: ADIJ lights 99.13%, misses 3 and 5
+        Cy: ADHIK lights it all, but with 5 lamps
+        Dee: no answer
+        Eli: BDHI lights 99.72%, misses 8
+        Fay: AGIJ lights 98.40%, misses 1, 3 and 5
+        Gus: BDHI lights 99.72%, misses 8
+        Hal: DEHI lights 99.19%, misses 2
+        Ida: ADHI is right
+        Shop 1, 4 lamps: 2 of 9 right.
+        Spot 3, lit by CH: missed by 2
+        Spot 5, lit by EFH: missed by 2
+        Spot 8, lit by AEFJKL: missed by 2
+        Spot 1, lit by D: missed by 1
+        Spot 2, lit by AB: missed by 1
+
+        """,
+    }
+  })
+}
+
+test "reads a class file as a teacher might type it" with scenarios {
+  with_tool(() => {
+    write_file(
+      "7b/answers.txt",
+      "\r\n  Zoë O'Neil :  l, h and b \r\n\r\nJo & <Al>:e f l L\r\nSam: B,E,L\r\n   \r\nSam: ahl\r\nKit: , \r\nLee: DIL",
+    )
+    expect run_command("--seed 7 --lamps 3 --mark 7b/answers.txt --out monday") == CommandResult {
+      stdout: """
+        Zoë O'Neil: BHL is right
+        Jo & <Al>: EFL lights 99.46%, misses 3
+        Sam: BEL lights 99.36%, misses 3
+        Sam: AHL lights 99.18%, misses 2 and 8
+        Kit: no answer
+        Lee: DIL lights 99.01%, misses 7 and 9
+        Shop 7, 3 lamps: 1 of 6 right.
+        Spot 3, lit by HIJ: missed by 2
+        Spot 2, lit by BFI: missed by 1
+        Spot 7, lit by ABCFJ: missed by 1
+        Spot 8, lit by BCDEF: missed by 1
+        Spot 9, lit by BEFGHJ: missed by 1
+
+        """,
+    }
+  })
+}
+
+test "marks answers with too few lamps and too many" with scenarios {
+  with_tool(() => {
+    write_file(
+      "class.txt",
+      """
+        One: J
+        Short: ABFG
+        All: ABCDEFGHIJKL
+        Many: ACDEFGHIJKL
+        Six: ABFGKL
+        Tie: ABFKL
+        Top: JGFBA
+
+        """,
+    )
+    expect run_command("--seed 7 --lamps 5 --mark class.txt") == CommandResult {
+      stdout: """
+        One: J lights 54.44%, misses 1, 2, 3, 6 and 7
+        Short: ABFG lights 96.43%, misses 4 and 5
+        All: ABCDEFGHIJKL lights it all, but with 12 lamps
+        Many: ACDEFGHIJKL lights 99.83%, misses 2
+        Six: ABFGKL lights it all, but with 6 lamps
+        Tie: ABFKL lights 99.66%, misses 6
+        Top: ABFGJ is right
+        Shop 7, 5 lamps: 1 of 7 right.
+        Spot 2, lit by B: missed by 2
+        Spot 6, lit by EGI: missed by 2
+        Spot 1, lit by A: missed by 1
+        Spot 3, lit by F: missed by 1
+        Spot 4, lit by JK: missed by 1
+        Spot 5, lit by JL: missed by 1
+        Spot 7, lit by GKL: missed by 1
+
+        """,
+    }
+  })
+}
+
+test "an empty file is a class of none" with scenarios {
+  with_tool(() => {
+    write_file("class.txt", "")
+    expect run_command("--seed 7 --lamps 3 --mark class.txt") == CommandResult {
+      stdout: """
+        Shop 7, 3 lamps: 0 of 0 right.
+
+        """,
+    }
+  })
+}
+
+test "marking is refused before anything is printed or saved, and says what's wrong"
+    with scenarios {
+  with_tool(() => {
+    (arguments, exit_code, reason) = each(
+      ("--seed 1 --lamps 4 --mark bad.txt", 2, "line 3:"),
+      ("--seed 1 --mark class.txt", 2, "needs --lamps"),
+      ("--lamps 4 --mark class.txt", 2, "needs --seed"),
+      ("--mark class.txt", 2, "needs --seed and --lamps"),
+      ("--seed 1 --lamps 4 --mark missing.txt", 1, "missing.txt"),
+      ("--seed 1 --lamps 4 --mark latin-1.txt", 1, "latin-1.txt"),
+      ("--seed 1 --lamps 4 --mark folder", 1, "folder"),
+    )
+
+    write_file("class.txt", "Ana: ADHI\n")
+    write_file("bad.txt", "Ana: ADHI\n\nBen: ADHM\nCy ADHI\n")
+    write_file("latin-1.txt", concat(["Zo", [u8(0xeb)], ": ADHI"]))
+    write_file("folder/class.txt", "")
+    outcome = run_command(arguments)
+    expect outcome.exit_code == exit_code and outcome.stdout == ""
+    expect outcome.stderr.contains(reason) and read_file("shop-1-4-lamps-spots.svg") is none
+  })
+}
