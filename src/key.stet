@@ -49,8 +49,8 @@ fn answer_panel(puzzle: Puzzle) -> Html {
     marks.push(glow(puzzle, socket, lamp_colors[rank]))
   }
 
-  marks.push(
-    overlay.draw(
+  marks.append(
+    overlay.sockets(
       puzzle.division,
       puzzle.answer,
       [],
@@ -69,7 +69,8 @@ fn tempting_panel(puzzle: Puzzle) -> Html {
   ring = Circle { center: puzzle.dark_corner.center, radius: 1.2 }
   marks: Html = """
     {darkness.draw(puzzle.division, puzzle.tempting)}
-    {overlay.draw(puzzle.division, puzzle.tempting, [ring], _ => lamp_colors[0])}
+    {overlay.ring(ring)}
+    {overlay.sockets(puzzle.division, puzzle.tempting, [ring], _ => lamp_colors[0])}
     """
 
   // The ring may stick out 3.7 mm beyond the grid, so the words above and below leave it that much.

@@ -68,3 +68,50 @@ pub fn for_sockets(plan: Shop, sockets: [Point], rings: [Circle]) -> List<Positi
 }
 
 fn around_label(center: Position) -> Circle { Circle { center, radius: label_radius } }
+
+// The line from a circle to its number. It starts on a ring's stroke, and stops short of the
+// digits.
+pub fn pointer(circle: Circle, place: Position) -> (Position, Position) {
+  distance = circle.center.distance_to(place)
+  (
+    circle.center.toward(place, (circle.radius - 0.11) / distance),
+    circle.center.toward(place, (distance - 0.5) / distance),
+  )
+}
+
+fn along_pointer(circle: Circle, place: Position) -> List<Position> {
+  (from, to) = pointer(circle, place)
+  List.filled_by(6, index => from.toward(to, F64(index) / 5.0))
+}
+
+// How far a place is outside the nearest circle, until it's too far to seem to belong to that one.
+fn circle_gap(circles: [Circle], place: Position) -> F64 {
+  var gap = 1.2
+  for circle in circles {
+    gap = min(gap, place.distance_to(circle.center) - circle.radius)
+  }
+
+  gap
+}
+
+// A place for each circle's number, clear of the circles, the sockets and all the other labels.
+pub fn for_circles(plan: Shop, sockets: [Point], circles: [Circle]) -> List<Position> {
+  var taken = sockets.map(socket => around_socket(socket))
+    + for_sockets(plan, sockets, circles).map(letter => around_label(letter))
+  var places = List<Position>()
+  for index, circle in circles {
+    others = circles[..index] + circles[index + 1..]
+    obstacles = others + taken
+    with_pointer = Circle { ..circle, radius: circle.radius + 0.15 }
+    best = place_beside(with_pointer, obstacles, place => {
+      crossings = along_pointer(circle, place).count(step => circle_gap(obstacles, step) < 0.0)
+      wall_gap(plan, place) + circle_gap(others, place) - F64(crossings)
+    })
+
+    taken.push(around_label(best))
+    taken.append(along_pointer(circle, best).map(center => Circle { center, radius: 0.0 }))
+    places.push(best)
+  }
+
+  places
+}

@@ -22,3 +22,20 @@ test "a letter keeps out of a ring, and stays nearer to its socket than to any o
     expect 0.8 < letter.distance_to(socket.position()) < 2.0
   }
 }
+
+test "numbers find room around a crowd of rings, even at the edge of the plan" (
+  crowd: [(Offset, Offset); 6],
+) {
+  (plan, sockets) = (samples.furnished(), samples.furnished_sockets())
+  rings = crowd.map(((across, up)) => Circle {
+    center: Position { x: 27.7 + F64(across) / 10.0, y: 8.0 + F64(up) / 10.0 },
+    radius: 0.8,
+  })
+
+  places = for_circles(plan, sockets, rings) + for_sockets(plan, sockets, rings)
+  expect places.size == 18
+  for place in places {
+    expect place.x <= 30.15 and rings.all(ring => place.distance_to(ring.center) >= 1.45)
+    expect places.count(other => other.distance_to(place) < 1.3) == 1
+  }
+}

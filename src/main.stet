@@ -10,6 +10,7 @@ import ./lamps
 import ./maker { LampCount }
 import ./marking
 import ./sheet
+import ./spot_map
 
 // Makes a sight-line puzzle: which few lamp sockets light the whole shop?
 data Options {
@@ -35,6 +36,8 @@ fn make_folder(out: cli.File?) -> Path {
   folder
 }
 
+fn file_stem(seed: Int, lamp_count: Int) -> Text { "shop-{seed}-{lamp_count}-lamps" }
+
 fn save(folder: Path, name: Str, page: Html) {
   io.save("{folder}/{name}", page.xml())
   Console.print("Saved {name}")
@@ -57,17 +60,21 @@ fn run(options: Options) {
   lamp_count = options.lamps else usual_lamp_count
   puzzle = maker.make(seed, lamp_count)
   caption = drawing.caption(seed, lamp_count)
-  name = "shop-{seed}-{lamp_count}-lamps"
+  name = file_stem(seed, lamp_count)
   (plan, sockets) = (puzzle.division.shop, puzzle.division.sockets())
   save(folder, "{name}-puzzle.svg", sheet.draw(plan, sockets, lamp_count, seed))
   save(folder, "{name}-key.svg", key.draw(puzzle, caption))
   Console.print("{caption}: the answer is {lamps.names(puzzle.answer)}.")
 }
 
-fn mark_class(file: Path, seed: Seed, lamp_count: LampCount) {
+fn mark_class(file: Path, seed: Seed, lamp_count: LampCount, out: cli.File?) {
   pupils = class_list.parse(io.read_text(file))
+  folder = make_folder(out)
   puzzle = maker.make(seed, lamp_count)
   caption = drawing.caption(seed, lamp_count)
+  name = file_stem(seed, lamp_count)
+  miss_counts = marking.miss_counts(puzzle, pupils)
+  save(folder, "{name}-spots.svg", spot_map.draw(puzzle, miss_counts, caption))
   for line in marking.report(puzzle, pupils, caption) { Console.print(line) }
 }
 
@@ -78,7 +85,8 @@ fn main() -> u8 {
   {
     match (options.mark, options.seed, options.lamps) {
       (none, _, _) => run(options)
-      (some(file), some(seed), some(lamp_count)) => mark_class(file.path(), seed, lamp_count)
+      (some(file), some(seed), some(lamp_count)) =>
+        mark_class(file.path(), seed, lamp_count, options.out)
       (_, none, none) => return refuse("--mark needs --seed and --lamps")
       (_, none, _) => return refuse("--mark needs --seed")
       (_, _, none) => return refuse("--mark needs --lamps")

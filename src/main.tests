@@ -109,6 +109,7 @@ test "marks a class, in the file's order" with scenarios {
     )
     expect run_command("--seed 1 --lamps 4 --mark class.txt") == CommandResult {
       stdout: """
+        Saved shop-1-4-lamps-spots.svg
         Ana: ADHI is right
         Ben: ADIJ lights 99.13%, misses 3 and 5
         Cy: ADHIK lights it all, but with 5 lamps
@@ -138,6 +139,7 @@ test "reads a class file as a teacher might type it" with scenarios {
     )
     expect run_command("--seed 7 --lamps 3 --mark 7b/answers.txt --out monday") == CommandResult {
       stdout: """
+        Saved shop-7-3-lamps-spots.svg
         Zoë O'Neil: BHL is right
         Jo & <Al>: EFL lights 99.46%, misses 3
         Sam: BEL lights 99.36%, misses 3
@@ -173,6 +175,7 @@ test "marks answers with too few lamps and too many" with scenarios {
     )
     expect run_command("--seed 7 --lamps 5 --mark class.txt") == CommandResult {
       stdout: """
+        Saved shop-7-5-lamps-spots.svg
         One: J lights 54.44%, misses 1, 2, 3, 6 and 7
         Short: ABFG lights 96.43%, misses 4 and 5
         All: ABCDEFGHIJKL lights it all, but with 12 lamps
@@ -199,6 +202,7 @@ test "an empty file is a class of none" with scenarios {
     write_file("class.txt", "")
     expect run_command("--seed 7 --lamps 3 --mark class.txt") == CommandResult {
       stdout: """
+        Saved shop-7-3-lamps-spots.svg
         Shop 7, 3 lamps: 0 of 0 right.
 
         """,

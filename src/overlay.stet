@@ -25,7 +25,7 @@ fn socket_mark(center: Position, lamp_color: Text?) -> Html {
 }
 
 // The circle is the ring's outer edge, so that what keeps out of the circle is clear of the ring.
-fn ring(circle: Circle) -> Html {
+pub fn ring(circle: Circle) -> Html {
   (x, y, radius) = (x_of(circle.center), y_of(circle.center), number(circle.radius - 0.11))
   """
     <circle cx="{x}" cy="{y}" r="{radius}" fill="none" stroke="white" stroke-width="0.22"/>
@@ -34,17 +34,37 @@ fn ring(circle: Circle) -> Html {
     """
 }
 
-// The rings, and all the sockets with their letters and a lamp in each of the chosen ones.
-pub fn draw(division: Division, chosen: Lamps, rings: [Circle], color: fn(Socket) -> Text) -> Html {
-  sockets = division.sockets()
-  letters = labels.for_sockets(division.shop, sockets, rings)
-  var marks = rings.map(circle => ring(circle))
-  for socket, place in sockets {
+// All the sockets, with a lamp in each of the chosen ones. Their letters keep out of the circles.
+pub fn sockets(
+  division: Division,
+  chosen: Lamps,
+  circles: [Circle],
+  color: fn(Socket) -> Text,
+) -> List<Html> {
+  places = division.sockets()
+  letters = labels.for_sockets(division.shop, places, circles)
+  var marks = List<Html>()
+  for socket, place in places {
     is_lamp = lamps.has(chosen, socket)
     mark = socket_mark(place.position(), if is_lamp { color(socket) } else { none })
     letter = label(letters[socket], lamps.letter(socket), ink)
     marks.push("<g class='{if is_lamp { "lamp" } else { "empty" }}'>{mark}{letter}</g>\n")
   }
 
-  Html.join(marks)
+  marks
+}
+
+// Each circle's number, with a line from one to the other, since circles may be close together.
+pub fn numbers(division: Division, circles: [Circle], spot_numbers: [Int]) -> List<Html> {
+  var marks = List<Html>()
+  for index, place in labels.for_circles(division.shop, division.sockets(), circles) {
+    (from, to) = labels.pointer(circles[index], place)
+    marks.push("""
+      <g class="number"><path d="M{drawing.points([from, to])}" stroke="{alert}" stroke-width="0.1"/>
+      {label(place, "{spot_numbers[index]}", alert)}</g>
+
+      """)
+  }
+
+  marks
 }

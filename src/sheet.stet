@@ -6,7 +6,8 @@ import ./drawing { Frame, faint_ink, ink, number }
 import ./geometry { Point }
 import ./shop { Shop }
 
-const frame = Frame { left: 5.0, top: 48.0, square: 6.0 }
+pub const floor_color = "#fffdf7"
+pub const frame = Frame { left: 5.0, top: 48.0, square: 6.0 }
 const dot_radius_mm = dots.radius * frame.square
 
 expect dot_radius_mm * 2.0 == 3.0
@@ -36,7 +37,7 @@ pub fn draw(plan: Shop, sockets: [Point], lamp_count: Int, seed: Int) -> Html {
     <text x="4" y="34">Light goes in straight lines from the center of a socket. Walls and shelves (the solid blocks)</text>
     <text x="4" y="40">stop it, and it doesn’t bounce. Rule a line from a socket past a corner to see where a shadow falls.</text>
     </g>
-    {drawing.plan("puzzle", plan, frame, "#fffdf7", "{marks}")}
+    {drawing.plan("puzzle", plan, frame, floor_color, "{marks}")}
     <text x="4" y="221.5" font-size="4.4" font-weight="bold">Put the lamps in</text>
     {answer_boxes(lamp_count)}
     <g font-size="3.6">

@@ -124,7 +124,7 @@ def rings_of(panel):
 
 
 def sockets_of(element):
-    letters = words_of(element)
+    letters = [word for word in words_of(element) if not word.isdigit()]
     centers = [(int(each.get("cx")), int(each.get("cy"))) for each in find(element, "socket")]
     assert len(letters) == len(centers)
     return dict(zip(letters, centers))
@@ -331,7 +331,7 @@ def check_rings_are_clear(page, panel, kind="ring"):
     boxes = dict(text_boxes(page, panel))
     for ring in find(panel, kind):
         x, y = left + square * float(ring.get("cx")), top + square * float(ring.get("cy"))
-        radius = square * (float(ring.get("r")) + float(ring.get("stroke-width")) / 2)
+        radius = square * (float(ring.get("r")) + float(ring.get("stroke-width", 0)) / 2)
         assert radius <= x <= 190 - radius and radius <= y <= 256 - radius
         for text, (x0, y0, x1, y1) in boxes.items():
             assert math.hypot(max(x0 - x, 0, x - x1), max(y0 - y, 0, y - y1)) > radius, text.text

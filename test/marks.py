@@ -1,0 +1,162 @@
+#!/usr/bin/env python3
+"""Marks classes with the built program, and checks what it prints and draws against the puzzle sheet.
+
+As in pages.py, the light is worked out again from the sheet's walls, in exact fractions. The marks
+follow from that by the ticket's words. Give it seeds as arguments to check other shops.
+"""
+import itertools
+import math
+import os
+import subprocess
+import sys
+import tempfile
+from pathlib import Path
+from xml.etree import ElementTree
+
+import pages
+from pages import find, rings_of, sockets_of, tagged, words_of
+
+LETTERS = "ABCDEFGHIJKL"
+
+
+def page_at(path):
+    return ElementTree.parse(path).getroot()
+
+
+class Shop:
+    def __init__(self, seed, count):
+        self.command = [os.environ["PROGRAM"], "--seed", str(seed), "--lamps", str(count)]
+        self.count, self.name = count, f"shop-{seed}-{count}-lamps"
+        self.caption = f"Shop {seed}, {count} lamps"
+        subprocess.run(self.command, check=True, capture_output=True)
+        [sheet] = find(page_at(f"{self.name}-puzzle.svg"), "puzzle")
+        [key] = find(page_at(f"{self.name}-key.svg"), "answer")
+        self.answer = "".join(pages.lamps_of(key))
+        self.rings, self.sockets = rings_of(sheet), sockets_of(sheet)
+        self.walls = [edge for ring in self.rings for edge in pages.edges(ring)]
+        self.floor = pages.floor_strips(self.walls)
+        self.shadows = {letter: pages.shadows(self.walls, at) for letter, at in self.sockets.items()}
+
+        # Areas are in whole units, which are quicker to add up than fractions and as exact.
+        areas = pages.areas_by_light(self.floor, self.walls, self.sockets)
+        unit = math.lcm(*(size.denominator for size in areas.values()))
+        self.areas = {letters: int(size * unit) for letters, size in areas.items()}
+        scarce = ["".join(sorted(each)) for each in areas if not any(part < each for part in areas)]
+        self.spots = dict(enumerate(sorted(scarce, key=lambda each: (len(each), each)), 1))
+
+    def is_floor(self, point):
+        return sum(pages.holds(ring, point) for ring in self.rings) == 1
+
+    def light_at(self, point):
+        return "".join(each for each in LETTERS if not pages.is_hidden(self.shadows[each], point))
+
+    def missed(self, chosen):
+        return [n for n, lit_by in self.spots.items() if chosen and set(lit_by).isdisjoint(chosen)]
+
+    def percent(self, chosen):
+        lit = sum(size for letters, size in self.areas.items() if not letters.isdisjoint(chosen))
+        hundredths = 10_000 * lit // sum(self.areas.values())
+        return f"{hundredths // 100}.{hundredths % 100:02}%"
+
+    def verdict(self, chosen):
+        if not chosen:
+            return "no answer"
+        if chosen == self.answer:
+            return f"{chosen} is right"
+        if self.percent(chosen) == "100.00%":
+            return f"{chosen} lights it all, but with {len(chosen)} lamps"
+        return f"{chosen} lights {self.percent(chosen)}, misses {listed(self.missed(chosen))}"
+
+
+def listed(numbers):
+    return pages.names(list(map(str, numbers))) if len(numbers) > 1 else str(numbers[0])
+
+
+def center_of(circle):
+    return float(circle.get("cx")), float(circle.get("cy"))
+
+
+def numbered(plan, kind):
+    """The center of each ring or dot, by the number that points to it."""
+    found = {}
+    for label in find(plan, "number"):
+        pointer, text = label
+        start, end = pages.points(pointer.get("d"), float)
+        assert math.dist(end, (float(text.get("x")), float(text.get("y")))) < 0.51
+        gap = lambda circle: abs(math.dist(start, center_of(circle)) - float(circle.get("r")))
+        found[int(text.text)] = center_of(min(find(plan, kind), key=gap))
+    assert sorted(found.values()) == sorted(map(center_of, find(plan, kind)))
+    return found
+
+
+def check_plan(shop, page, plan, kind):
+    assert pages.frame_of(page, plan)[2] == 6
+    assert rings_of(plan) == shop.rings and sockets_of(plan) == shop.sockets
+    pages.check_sockets_are_readable(plan)
+    pages.check_rings_are_clear(page, plan, kind)
+    assert shop.caption in words_of(page)
+
+
+def check_teachers_page(shop, page, miss_counts):
+    [plan] = find(page, "spots")
+    check_plan(shop, page, plan, "spot")
+    assert pages.lamps_of(plan) == []
+
+    # All of each spot's dot is on the floor, and lit by exactly its sockets.
+    places = numbered(plan, "spot")
+    assert places.keys() == shop.spots.keys()
+    assert {dot.get("r") for dot in find(plan, "spot")} == {"0.25"}
+    for number, (x, y) in places.items():
+        for radius, step in itertools.product((0.01, 0.2499), range(1, 45)):
+            probe = (x + radius * math.cos(step), y + radius * math.sin(step))
+            assert shop.is_floor(probe) and shop.light_at(probe) == shop.spots[number]
+
+    rows = find(page, "row")
+    assert list(map(words_of, rows)) == [
+        [str(number), lit_by, str(miss_counts[number])] for number, lit_by in shop.spots.items()
+    ]
+    assert all(195 < float(text.get("y")) < 250 for row in rows for text in tagged(row, "text"))
+    return places
+
+
+def mark(shop, pupils):
+    """Checks what's printed, which pages are saved and the teacher's page."""
+    folder = Path(tempfile.mkdtemp(dir="."))
+    Path("class.txt").write_text("".join(f"{name}: {chosen}\n" for name, chosen in pupils), "utf-8")
+    command = shop.command + ["--mark", "class.txt", "--out", folder]
+    printed = subprocess.run(command, check=True, capture_output=True, encoding="utf-8").stdout
+
+    missed = [shop.missed(chosen) for _, chosen in pupils]
+    counts = {number: sum(number in each for each in missed) for number in shop.spots}
+    saved = [f"{shop.name}-spots.svg"]
+    right = sum(chosen == shop.answer for _, chosen in pupils)
+    expected = (
+        [f"Saved {name}" for name in saved]
+        + [f"{name}: {shop.verdict(chosen)}" for name, chosen in pupils]
+        + [f"{shop.caption}: {right} of {len(pupils)} right."]
+        + [
+            f"Spot {number}, lit by {shop.spots[number]}: missed by {counts[number]}"
+            for number in sorted(counts, key=lambda number: (-counts[number], number))
+            if counts[number]
+        ]
+    )
+    for line, wanted in zip(printed.splitlines(), expected, strict=True):
+        assert line == wanted, (line, wanted)
+    assert sorted(os.listdir(folder)) == sorted(saved)
+    return folder, check_teachers_page(shop, page_at(folder / saved[0]), counts)
+
+
+def check(seed, count):
+    shop = Shop(seed, count)
+
+    # The answer, none, all, a lone lamp, a lamp short, and all that can't light the last spot.
+    all_but = "".join(each for each in LETTERS if each not in shop.spots[len(shop.spots)])
+    answers = [shop.answer, "", LETTERS, "A", "L", shop.answer[1:], all_but]
+    mark(shop, [(f"Pupil {index}", chosen) for index, chosen in enumerate(answers)])
+
+
+if __name__ == "__main__":
+    # Shop 148 has 13 spots with 5 lamps, which is about as many as any has.
+    for seed, count in list(itertools.product(sys.argv[1:], (3, 4, 5))) or [(7, 3), (148, 5)]:
+        print(f"marking shop {seed} with {count} lamps", flush=True)
+        check(seed, count)
