@@ -31,10 +31,11 @@ fn ruler_lines(division: Division, chosen: Lamps) -> List<Segment> {
   lines
 }
 
-// The dark floor and the dashed lines that bound it, to go on a plan.
+// The dark floor and the dashed lines that bound it, to go on a plan. The floor's stroke is thinner
+// than those lines. Without it, a screen shows hairs of light where many small pieces meet.
 pub fn draw(division: Division, chosen: Lamps) -> Html {
   """
-    <path class="dark" d="{drawing.patches(division.dark_pieces(chosen))}" fill="{dark_color}"/>
+    <path class="dark" d="{drawing.patches(division.dark_pieces(chosen))}" fill="{dark_color}" stroke="{dark_color}" stroke-width="0.03" stroke-linejoin="round"/>
     <path class="ruler" d="{drawing.lines(ruler_lines(division, chosen))}" stroke="{alert}" stroke-width="0.07" stroke-dasharray="0.3 0.15"/>
     """
 }

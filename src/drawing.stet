@@ -9,6 +9,8 @@ import ./shop { Shop }
 pub const ink = "#26222e"
 pub const faint_ink = "#6b6675"
 pub const alert = "#d6261c"
+pub const lamp_color = "#f59300"
+pub const lamplight = "#fff0b8"
 
 // Mid tones, so that darkness beside a wall or a shelf still stands out in a black and white copy.
 const wall_color = "#85808f"

@@ -1,14 +1,13 @@
 // The teacher's key: the answer, the most tempting wrong answer, and what each socket reaches.
 import markup
 import ./darkness
-import ./drawing { Frame, faint_ink, ink, number, x_of, y_of }
+import ./drawing { Frame, faint_ink, ink, lamp_color, lamplight, number, x_of, y_of }
 import ./labels { Circle }
 import ./lamps { Socket }
 import ./overlay
 import ./puzzle { Puzzle }
 
-const lamp_colors: List<Text> = ["#f59300", "#1f8fdd", "#e5487f", "#22a565", "#8d5be0"]
-const lamplight = "#fff0b8"
+const lamp_colors: List<Text> = [lamp_color, "#1f8fdd", "#e5487f", "#22a565", "#8d5be0"]
 const shade = "#3c3757"
 
 // Each of the answer's lamps keeps one color all over the page.
@@ -70,7 +69,7 @@ fn tempting_panel(puzzle: Puzzle) -> Html {
   marks: Html = """
     {darkness.draw(puzzle.division, puzzle.tempting)}
     {overlay.ring(ring)}
-    {overlay.sockets(puzzle.division, puzzle.tempting, [ring], _ => lamp_colors[0])}
+    {overlay.sockets(puzzle.division, puzzle.tempting, [ring], _ => lamp_color)}
     """
 
   // The ring may stick out 3.7 mm beyond the grid, so the words above and below leave it that much.

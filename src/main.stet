@@ -9,6 +9,7 @@ import ./key
 import ./lamps
 import ./maker { LampCount }
 import ./marking
+import ./retry
 import ./sheet
 import ./spot_map
 
@@ -75,6 +76,12 @@ fn mark_class(file: Path, seed: Seed, lamp_count: LampCount, out: cli.File?) {
   name = file_stem(seed, lamp_count)
   miss_counts = marking.miss_counts(puzzle, pupils)
   save(folder, "{name}-spots.svg", spot_map.draw(puzzle, miss_counts, caption))
+  for index, pupil in pupils {
+    :misses(missed) = marking.mark(puzzle, pupil.chosen) else continue
+    page = retry.draw(puzzle.division, pupil, missed, lamp_count, seed)
+    save(folder, "{name}-pupil-{index + 1}.svg", page)
+  }
+
   for line in marking.report(puzzle, pupils, caption) { Console.print(line) }
 }
 

@@ -110,6 +110,11 @@ test "marks a class, in the file's order" with scenarios {
     expect run_command("--seed 1 --lamps 4 --mark class.txt") == CommandResult {
       stdout: """
         Saved shop-1-4-lamps-spots.svg
+        Saved shop-1-4-lamps-pupil-2.svg
+        Saved shop-1-4-lamps-pupil-5.svg
+        Saved shop-1-4-lamps-pupil-6.svg
+        Saved shop-1-4-lamps-pupil-7.svg
+        Saved shop-1-4-lamps-pupil-8.svg
         Ana: ADHI is right
         Ben: ADIJ lights 99.13%, misses 3 and 5
         Cy: ADHIK lights it all, but with 5 lamps
@@ -140,6 +145,10 @@ test "reads a class file as a teacher might type it" with scenarios {
     expect run_command("--seed 7 --lamps 3 --mark 7b/answers.txt --out monday") == CommandResult {
       stdout: """
         Saved shop-7-3-lamps-spots.svg
+        Saved shop-7-3-lamps-pupil-2.svg
+        Saved shop-7-3-lamps-pupil-3.svg
+        Saved shop-7-3-lamps-pupil-4.svg
+        Saved shop-7-3-lamps-pupil-6.svg
         Zoë O'Neil: BHL is right
         Jo & <Al>: EFL lights 99.46%, misses 3
         Sam: BEL lights 99.36%, misses 3
@@ -176,6 +185,10 @@ test "marks answers with too few lamps and too many" with scenarios {
     expect run_command("--seed 7 --lamps 5 --mark class.txt") == CommandResult {
       stdout: """
         Saved shop-7-5-lamps-spots.svg
+        Saved shop-7-5-lamps-pupil-1.svg
+        Saved shop-7-5-lamps-pupil-2.svg
+        Saved shop-7-5-lamps-pupil-4.svg
+        Saved shop-7-5-lamps-pupil-6.svg
         One: J lights 54.44%, misses 1, 2, 3, 6 and 7
         Short: ABFG lights 96.43%, misses 4 and 5
         All: ABCDEFGHIJKL lights it all, but with 12 lamps
@@ -230,5 +243,30 @@ test "marking is refused before anything is printed or saved, and says what's wr
     outcome = run_command(arguments)
     expect outcome.exit_code == exit_code and outcome.stdout == ""
     expect outcome.stderr.contains(reason) and read_file("shop-1-4-lamps-spots.svg") is none
+  })
+}
+
+test "marking saves no sheet or key, and leaves an earlier marking's other pages" with scenarios {
+  with_tool(() => {
+    write_file("class.txt", "Ana: ADHI\nBen: ADIJ")
+    for pupil in [1, 2] {
+      write_file("shop-1-4-lamps-pupil-{pupil}.svg", "last week's")
+    }
+
+    expect run_command("-s 1 -l 4 --mark class.txt").exit_code == 0
+    expect saved("shop-1-4-lamps-pupil-1.svg") == "last week's"
+    expect saved("shop-1-4-lamps-pupil-2.svg").contains(">Ben</text>")
+    for page in ["puzzle", "key"] { expect read_file("shop-1-4-lamps-{page}.svg") is none }
+  })
+}
+
+test "a pupil's page that can't be saved is reported with 1, and no marks are printed"
+    with scenarios {
+  with_tool(() => {
+    write_file("class.txt", "Ben: ADIJ")
+    write_file("shop-1-4-lamps-pupil-1.svg/in-the-way", "")
+    outcome = run_command("-s 1 -l 4 --mark class.txt")
+    expect outcome.exit_code == 1 and outcome.stderr.contains("pupil-1.svg")
+    expect outcome.stdout == "Saved shop-1-4-lamps-spots.svg\n"
   })
 }

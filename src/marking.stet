@@ -1,25 +1,29 @@
 // Marks pupils' answers, and words the marks for the teacher.
 import ./class_list { Pupil }
 import ./darkness
+import ./geometry { Position }
 import ./lamps { Lamps }
 import ./puzzle { Puzzle }
 
-pub type Mark = right | too_many_lamps | no_answer | misses(spot_numbers: List<Int>)
+// A spot that an answer misses. It leaves out the spot's sockets, since the pupil gets to see it.
+pub data Miss { number: Int, center: Position }
 
-// The numbers of the spots that have none of these sockets.
-fn dark_spots(puzzle: Puzzle, chosen: Lamps) -> List<Int> {
-  var numbers = List<Int>()
+pub type Mark = right | too_many_lamps | no_answer | misses(List<Miss>)
+
+fn missed_spots(puzzle: Puzzle, chosen: Lamps) -> List<Miss> {
+  var missed = List<Miss>()
   for index, spot in puzzle.spots {
-    if not lamps.share_any(spot.lit_by, chosen) { numbers.push(index + 1) }
+    if lamps.share_any(spot.lit_by, chosen) { continue }
+    missed.push(Miss { number: index + 1, center: spot.center })
   }
 
-  numbers
+  missed
 }
 
 pub fn mark(puzzle: Puzzle, chosen: Lamps) -> Mark {
   if chosen == puzzle.answer { return :right }
   if chosen == 0 { return :no_answer }
-  missed = dark_spots(puzzle, chosen)
+  missed = missed_spots(puzzle, chosen)
   if missed.is_empty() { :too_many_lamps } else { :misses(missed) }
 }
 
@@ -27,8 +31,8 @@ pub fn mark(puzzle: Puzzle, chosen: Lamps) -> Mark {
 pub fn miss_counts(puzzle: Puzzle, pupils: [Pupil]) -> List<Int> {
   var counts = List.filled(puzzle.spots.size, 0)
   for pupil in pupils {
-    :misses(numbers) = mark(puzzle, pupil.chosen) else continue
-    for number in numbers { counts[number - 1] += 1 }
+    :misses(missed) = mark(puzzle, pupil.chosen) else continue
+    for miss in missed { counts[miss.number - 1] += 1 }
   }
 
   counts
@@ -51,9 +55,9 @@ fn pupil_line(puzzle: Puzzle, pupil: Pupil) -> Text {
     :right => "{letters} is right"
     :too_many_lamps => "{letters} lights it all, but with {lamps.count(pupil.chosen)} lamps"
     :no_answer => "no answer"
-    :misses(numbers) => {
+    :misses(missed) => {
       percent = darkness.percent_lit(puzzle.division, pupil.chosen)
-      "{letters} lights {percent}, misses {lamps.listed(numbers.map(number => "{number}"))}"
+      "{letters} lights {percent}, misses {lamps.listed(missed.map(miss => "{miss.number}"))}"
     }
   }
 

@@ -40,7 +40,7 @@ test "every answer to a full puzzle gets the mark that its light earns" {
       :right => lamps.letters(chosen) == "ADHI" and lights_all
       :too_many_lamps => lights_all and lamps.count(chosen) > 4
       :no_answer => chosen == 0
-      :misses(numbers) => chosen != 0 and not lights_all and not numbers.is_empty()
+      :misses(missed) => chosen != 0 and not lights_all and not missed.is_empty()
     }
   }
 }

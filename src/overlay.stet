@@ -8,7 +8,7 @@ import ./lamps { Lamps, Socket }
 
 fn label(place: Position, words: Str, color: Str) -> Html {
   """
-    <text x="{x_of(place)}" y="{y_of(place)}" dy="0.3" font-size="0.85" font-weight="bold" text-anchor="middle" fill="{color}" stroke="white" stroke-width="0.24" stroke-linejoin="round" paint-order="stroke">{words}</text>
+    <text x="{x_of(place)}" y="{y_of(place)}" dy="0.3" font-size="0.85" font-weight="bold" text-anchor="middle" fill="{color}" stroke="white" stroke-width="0.4" stroke-linejoin="round" paint-order="stroke">{words}</text>
 
     """
 }

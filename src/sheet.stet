@@ -12,7 +12,7 @@ const dot_radius_mm = dots.radius * frame.square
 
 expect dot_radius_mm * 2.0 == 3.0
 
-fn answer_boxes(lamp_count: Int) -> List<Html> {
+pub fn answer_boxes(lamp_count: Int) -> List<Html> {
   var boxes = List<Html>()
   for index in 0..lamp_count {
     boxes.push("""

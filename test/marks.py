@@ -119,6 +119,39 @@ def check_teachers_page(shop, page, miss_counts):
     return places
 
 
+def check_pupils_page(shop, page, name, chosen, places):
+    [plan] = find(page, "retry")
+    check_plan(shop, page, plan, "ring")
+    assert "".join(pages.lamps_of(plan)) == chosen
+    assert numbered(plan, "ring") == {number: places[number] for number in shop.missed(chosen)}
+
+    # These are all of its words, so the answer and the other pupils aren't among them.
+    assert words_of(find(page, "name")[0]) == [name]
+    assert "".join(page.itertext()).split() == f"""
+        Light the Whole Shop: Try Again  Light the Whole Shop: Try Again  {name}
+        You chose {listed(chosen)}, which lights {shop.percent(chosen)} of the floor.
+        The dark floor gets none of your light, and each ring marks a spot that you missed.
+        The dashed lines run from a lamp past a corner, and show where the shadows fall.
+        A B C D E F G H I J K L  {" ".join(map(str, shop.missed(chosen)))}
+        Put the lamps in
+        Which {shop.count} sockets will light every corner of the floor?
+        {shop.caption}""".split()
+
+    # The empty sockets differ only in place, so none stands out as part of the answer.
+    look = lambda each: [item for item in each.items() if item[0] not in ("x", "y", "cx", "cy")]
+    assert len({str(list(map(look, socket))) for socket in find(plan, "empty")}) == 1
+
+    # What's drawn dark is what their lamps miss, and the dashed lines bound it.
+    lamps = [shop.sockets[letter] for letter in chosen]
+    dark = pages.left_dark(shop.floor, shop.walls, lamps)
+    drawn = [pages.points(part, float) for part in find(plan, "dark")[0].get("d").split("Z")[:-1]]
+    assert abs(sum(map(pages.area, dark)) - sum(map(pages.area, drawn))) < 0.01
+    probes = [(x + 0.1414, y + 0.1732) for x in range(30) for y in range(26)]
+    probes = list(filter(shop.is_floor, probes))[::2] + [(x + 1e-3, y + 2e-3) for x, y in places.values()]
+    pages.check_paint(plan, lambda probe: not set(shop.light_at(probe)).isdisjoint(chosen), probes)
+    pages.check_ruler_lines(plan, lamps, dark)
+
+
 def mark(shop, pupils):
     """Checks what's printed, which pages are saved and the teacher's page."""
     folder = Path(tempfile.mkdtemp(dir="."))
@@ -129,6 +162,7 @@ def mark(shop, pupils):
     missed = [shop.missed(chosen) for _, chosen in pupils]
     counts = {number: sum(number in each for each in missed) for number in shop.spots}
     saved = [f"{shop.name}-spots.svg"]
+    saved += [f"{shop.name}-pupil-{number}.svg" for number, each in enumerate(missed, 1) if each]
     right = sum(chosen == shop.answer for _, chosen in pupils)
     expected = (
         [f"Saved {name}" for name in saved]
@@ -152,7 +186,18 @@ def check(seed, count):
     # The answer, none, all, a lone lamp, a lamp short, and all that can't light the last spot.
     all_but = "".join(each for each in LETTERS if each not in shop.spots[len(shop.spots)])
     answers = [shop.answer, "", LETTERS, "A", "L", shop.answer[1:], all_but]
-    mark(shop, [(f"Pupil {index}", chosen) for index, chosen in enumerate(answers)])
+    names = ["Ana", "Dee", "Sam", "Sam", "Zoë  O'Neil", "Jo & <Al>", "Wolfeschlegelstein " * 9 + "Jr"]
+    pupils = list(zip(names, answers))
+    folder, places = mark(shop, pupils)
+    for number, (name, chosen) in enumerate(pupils, 1):
+        if shop.missed(chosen):
+            page = page_at(folder / f"{shop.name}-pupil-{number}.svg")
+            check_pupils_page(shop, page, name, chosen, places)
+
+    # A pupil's page is the same whoever else is in the class.
+    alone, _ = mark(shop, pupils[-1:])
+    in_class = folder / f"{shop.name}-pupil-{len(pupils)}.svg"
+    assert (alone / f"{shop.name}-pupil-1.svg").read_bytes() == in_class.read_bytes()
 
 
 if __name__ == "__main__":
