@@ -1,6 +1,5 @@
 // The floor that a set of lamps leaves dark, and how a page shows it.
 import markup
-import ./cover
 import ./division { Division }
 import ./drawing { alert }
 import ./geometry { ExactPoint, Segment }
@@ -8,10 +7,15 @@ import ./lamps { Lamps }
 
 const dark_color = "#0c0828"
 
-// Rounded down, so that a wrong answer is never said to light 100%.
+// Rounded down, so that a wrong answer is never said to light 100%. It measures the shapes again,
+// since the rounding in each `piece.area` can add up to enough to change the last digit.
 pub fn percent_lit(division: Division, chosen: Lamps) -> Text {
-  floor_area = cover.dark_area(division.pieces, 0)
-  hundredths = (floor_area - cover.dark_area(division.pieces, chosen)) * 10_000 / floor_area
+  floor_area = division.pieces.sum(piece => piece.shape.area())
+  dark_area = division.dark_pieces(chosen).sum(piece => piece.shape.area())
+
+  // The slack is more than floats can lose here, so that exactly 75% isn't called 74.99%.
+  hundredths = ((1.0 - dark_area / floor_area) * 10_000.0 + 1e-8).floor().to_int()
+    else panic("a shop has some floor")
   "{hundredths / 100}.{(hundredths % 100).zero_pad(2)}%"
 }
 

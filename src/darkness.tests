@@ -1,6 +1,8 @@
 import ./geometry { Point }
 import ./samples { at }
 
+type Small = Int where 1 <= it <= 11
+
 // The lines with a lamp in every socket, as a page draws them: y runs down from 26.
 fn lines_around_island(sockets: [Point]) -> Text {
   drawing.lines(ruler_lines(Division.of(samples.island(), sockets), (1 << sockets.size) - 1))
@@ -15,4 +17,13 @@ test "a line stops where another lamp's light takes over, and isn't drawn if it 
   expect lines_around_island([at(2, 7), at(10, 7)]).contains("M2,19 6,17")
   expect lines_around_island([at(2, 7), at(10, 7)]).contains("M10,19 6,17")
   expect lines_around_island([at(2, 2), at(10, 10)]) == ""
+}
+
+test "a percentage that's exact isn't rounded down, however finely the floor is divided" (
+  places: [(Small, Small); 4],
+) {
+  // From (6, 2), the shelf hides 64 of the 128 squares.
+  shop = samples.island()
+  others = places.map(((x, y)) => at(x, y)).filter(socket => shop.is_open_floor(socket))
+  expect percent_lit(Division.of(shop, [at(6, 2)] + others), 1) == "50.00%"
 }
