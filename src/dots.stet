@@ -12,6 +12,8 @@ pub type Dot { pub readonly center: Position, pub readonly lit_by: Lamps }
 // The center has to be in the piece. A socket that doesn't light the piece can then only touch the
 // dot if one of its shadows ends within the radius.
 fn dot_at(division: Division, piece: Piece, center: Position) -> Dot? {
+  claim if result is some(dot) { lamps.is_subset(piece.lit_by, dot.lit_by) }
+
   if division.shop.distance_to_walls(center) < radius { return none }
 
   var lit_by = piece.lit_by
@@ -40,6 +42,9 @@ fn places_to_try(piece: Piece) -> List<Position> {
 // a tight fit, which only rejects a room that would have been fair.
 pub fn find_dark_dot(division: Division, chosen: Lamps) -> Dot? {
   claim if result is some(dot) { not lamps.share_any(dot.lit_by, chosen) }
+  claim if result is some(dot) {
+    any piece in division.pieces { lamps.is_subset(piece.lit_by, dot.lit_by) }
+  }
 
   dark = division.pieces.filter(piece => not lamps.share_any(piece.lit_by, chosen))
   for piece in dark.sorted_by(piece => -piece.area) {
@@ -62,11 +67,30 @@ pub spec fn expose_wrong_answers(dots: [Dot], pieces: [Piece]) -> Bool {
   }
 }
 
-// A spot is a dot that's lit by a scarce set of sockets: some piece is lit by exactly those, and
-// none by only some of them. This finds one for each scarce set, in the order that they're
-// numbered. It returns none if some wrong answer would miss only a sliver.
+// Some piece is lit by exactly these sockets, and none by only some of them.
+pub spec fn is_scarce(pieces: [Piece], set: Lamps) -> Bool {
+  (any piece in pieces { piece.lit_by == set }) and every piece in pieces {
+    if lamps.is_subset(piece.lit_by, set) { piece.lit_by == set }
+  }
+}
+
+// There's one dot for each scarce set and no other, in the order that spots are numbered.
+pub spec fn are_spots(dots: [Dot], pieces: [Piece]) -> Bool {
+  (every dot in dots { is_scarce(pieces, dot.lit_by) })
+    and (every piece in pieces {
+      if is_scarce(pieces, piece.lit_by) {
+        any dot in dots { dot.lit_by == piece.lit_by }
+      }
+    })
+    and every index in 1..dots.size {
+      lamps.rank(dots[index - 1].lit_by) < lamps.rank(dots[index].lit_by)
+    }
+}
+
+// Returns none if some wrong answer would miss only a sliver.
 pub fn find_spots(division: Division) -> List<Dot>? {
   claim if result is some(dots) { expose_wrong_answers(dots, division.pieces) }
+  claim if result is some(dots) { are_spots(dots, division.pieces) }
 
   // The hardest case for a piece is that every socket which can't light it has a lamp. A dot that
   // stays dark then serves for all the others, so starting with the worst lit needs the fewest.
@@ -77,8 +101,24 @@ pub fn find_spots(division: Division) -> List<Dot>? {
       any dot in dots { lamps.is_subset(dot.lit_by, done) }
     }
 
+    invariant every dot in dots { is_scarce(division.pieces, dot.lit_by) }
+    invariant every dot in dots { lightings[..index].has(dot.lit_by) }
+    invariant every at in 1..dots.size {
+      lamps.rank(dots[at - 1].lit_by) < lamps.rank(dots[at].lit_by)
+    }
+
     if dots.any(dot => lamps.is_subset(dot.lit_by, lit_by)) { continue }
-    dots.push(try find_dark_dot(division, lamps.all_but(lit_by)))
+    proof lamps.ranks_put_parts_first(lit_by)
+    prove every at in index..lightings.size { lamps.rank(lightings[at]) >= lamps.rank(lit_by) }
+    prove every other in lightings {
+      if lamps.is_subset(other, lit_by) { other == lit_by }
+    }
+
+    prove is_scarce(division.pieces, lit_by)
+    dot = try find_dark_dot(division, lamps.all_but(lit_by))
+    prove lamps.is_subset(dot.lit_by, lit_by)
+    prove dot.lit_by == lit_by
+    dots.push(dot)
   }
 
   // So lamps that all miss a piece also miss that piece's dot.

@@ -101,7 +101,7 @@ pub fn for_circles(plan: Shop, sockets: [Point], circles: [Circle]) -> List<Posi
   var places = List<Position>()
   for index, circle in circles {
     others = circles[..index] + circles[index + 1..]
-    obstacles = others + taken
+    obstacles = others + copy taken
     with_pointer = Circle { ..circle, radius: circle.radius + 0.15 }
     best = place_beside(with_pointer, obstacles, place => {
       crossings = along_pointer(circle, place).count(step => circle_gap(obstacles, step) < 0.0)

@@ -57,6 +57,16 @@ pub fn rank(lamps: Lamps) -> Int {
   count(lamps) * set_count - Int(u16(lamps).reverse_bits() >> 4)
 }
 
+// No other set ties with this one, and its parts all come before it.
+pub proof fn ranks_put_parts_first(whole: Lamps) {
+  claim every other in 0..set_count {
+    if other != whole {
+      rank(other) != rank(whole)
+        and if is_subset(other, whole) { rank(other) < rank(whole) } else { true }
+    }
+  }
+}
+
 pub fn letter(socket: Socket) -> Text { "{Char(u8('A' + socket))}" }
 
 // As in "ACK".

@@ -69,6 +69,24 @@ fn run(options: Options) {
 }
 
 fn mark_class(file: Path, seed: Seed, lamp_count: LampCount, out: cli.File?) {
+  // A file that's refused leaves nothing behind.
+  claim before make_folder(_) { class_list.parse returned _ }
+  claim before save(_, _, _) { class_list.parse returned _ }
+
+  // The class is marked against the audited puzzle that this seed makes.
+  claim before marking.report(marked, _, _) {
+    audit.is_sound(marked)
+      and last maker.make(seed, lamp_count) returned made
+      and identical(marked, made)
+  }
+
+  // A pupil's page gets that puzzle's floor, and the spots that were missed with their own lamps.
+  claim before retry.draw(floor, pupil, missed, _, _) {
+    last maker.make(seed, lamp_count) returned made
+      and identical(floor, made.division)
+      and marking.are_misses(missed, made, pupil.chosen)
+  }
+
   pupils = class_list.parse(io.read_text(file))
   folder = make_folder(out)
   puzzle = maker.make(seed, lamp_count)

@@ -1,5 +1,6 @@
 // Marks pupils' answers, and words the marks for the teacher.
 import ./class_list { Pupil }
+import ./cover
 import ./darkness
 import ./geometry { Position }
 import ./lamps { Lamps }
@@ -10,7 +11,21 @@ pub data Miss { number: Int, center: Position }
 
 pub type Mark = right | too_many_lamps | no_answer | misses(List<Miss>)
 
+// These are the spots that have none of the chosen sockets, each with its own number and place.
+pub spec fn are_misses(missed: [Miss], puzzle: Puzzle, chosen: Lamps) -> Bool {
+  (every miss in missed {
+    1 <= miss.number <= puzzle.spots.size
+      and not lamps.share_any(puzzle.spots[miss.number - 1].lit_by, chosen)
+      and identical(miss.center, puzzle.spots[miss.number - 1].center)
+  })
+    and every index, spot in puzzle.spots {
+      lamps.share_any(spot.lit_by, chosen) or any miss in missed { miss.number == index + 1 }
+    }
+}
+
 fn missed_spots(puzzle: Puzzle, chosen: Lamps) -> List<Miss> {
+  claim are_misses(result, puzzle, chosen)
+
   var missed = List<Miss>()
   for index, spot in puzzle.spots {
     if lamps.share_any(spot.lit_by, chosen) { continue }
@@ -21,6 +36,19 @@ fn missed_spots(puzzle: Puzzle, chosen: Lamps) -> List<Miss> {
 }
 
 pub fn mark(puzzle: Puzzle, chosen: Lamps) -> Mark {
+  claim match result {
+    :right => chosen == puzzle.answer
+    :no_answer => chosen == 0
+    :too_many_lamps => cover.lights_all(puzzle.division.pieces, chosen)
+      and lamps.count(chosen) > lamps.count(puzzle.answer)
+    :misses(missed) => chosen != 0 and missed.size > 0 and are_misses(missed, puzzle, chosen)
+  }
+
+  claim if chosen == puzzle.answer { result is :right }
+
+  // Nobody who lights the whole floor is told that they missed a spot.
+  claim if cover.lights_all(puzzle.division.pieces, chosen) { result is not :misses(_) }
+
   if chosen == puzzle.answer { return :right }
   if chosen == 0 { return :no_answer }
   missed = missed_spots(puzzle, chosen)

@@ -17,6 +17,7 @@ pub type Puzzle {
   claim cover.is_most_tempting(@division.pieces, @tempting, lamps.count(@answer))
   claim not lamps.share_any(@dark_corner.lit_by, @tempting)
   claim dots.expose_wrong_answers(@spots, @division.pieces)
+  claim dots.are_spots(@spots, @division.pieces)
 
 pub fn Puzzle.of(division: Division) -> Puzzle {
   answer = cover.find_answer(division.pieces) else fail Rejection.no_single_answer

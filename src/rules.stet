@@ -6,6 +6,7 @@ import ./disc { Disc }
 import ./division { Piece }
 import ./geometry { ExactPoint }
 import ./lamps { Lamps, socket_count }
+import ./marking
 import ./puzzle { Puzzle }
 import ./ruler
 
@@ -145,5 +146,26 @@ pub proof fn dark_pieces_are_the_dark_floor(puzzle: Puzzle, chosen: Lamps, point
     }
   } by {
     piece_speaks_for_point(puzzle, piece, chosen, point)
+  }
+}
+
+// Rules 8 and 9: whatever the mark says about a pupil's light is true of the floor.
+pub proof fn marks_are_true(puzzle: Puzzle, chosen: Lamps) {
+  require audit.is_sound(puzzle)
+  claim match marking.mark(puzzle, chosen) {
+    :right | :too_many_lamps => lights_floor(puzzle, chosen)
+    :no_answer => chosen == 0
+    :misses(missed) => every miss in missed {
+      is_dark_patch(puzzle, chosen, Disc.around(miss.center))
+    }
+  }
+
+  if cover.lights_all(puzzle.division.pieces, chosen) { lit_pieces_light_floor(puzzle, chosen) }
+  prove every spot in puzzle.spots {
+    if not lamps.share_any(spot.lit_by, chosen) {
+      is_dark_patch(puzzle, chosen, Disc.around(spot.center))
+    }
+  } by {
+    missed_dot_is_dark(puzzle, Disc.around(spot.center), spot.lit_by, chosen)
   }
 }
