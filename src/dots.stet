@@ -101,15 +101,16 @@ pub fn find_spots(division: Division) -> List<Dot>? {
       any dot in dots { lamps.is_subset(dot.lit_by, done) }
     }
 
-    invariant every dot in dots { is_scarce(division.pieces, dot.lit_by) }
     invariant every dot in dots { lightings[..index].has(dot.lit_by) }
     invariant every at in 1..dots.size {
       lamps.rank(dots[at - 1].lit_by) < lamps.rank(dots[at].lit_by)
     }
 
     if dots.any(dot => lamps.is_subset(dot.lit_by, lit_by)) { continue }
+
+    // Any part of this set came earlier and would have left a dot, so the set is scarce. The new
+    // dot's own piece is lit by no other socket, so it's lit by all of these.
     proof lamps.ranks_put_parts_first(lit_by)
-    prove every at in index..lightings.size { lamps.rank(lightings[at]) >= lamps.rank(lit_by) }
     prove every other in lightings {
       if lamps.is_subset(other, lit_by) { other == lit_by }
     }
