@@ -49,6 +49,8 @@
   is a class of none.
 - The first line of any other form is exit 2, with "line N", blank lines counted. An unreadable file
   is exit 1, with its name. Neither prints marks or saves anything.
+- The class file may be reached through links, but not through one that's inside the `--out` folder
+  and leads out of it. That counts as unreadable.
 - A set of sockets is scarce if some area is lit by exactly those, and none by only some of them. Each
   has one spot, with room for the dot and lit by exactly those. Spots are numbered from 1, fewest
   sockets first, then alphabetically. An answer misses a spot if it has none of its sockets.

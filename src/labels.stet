@@ -6,7 +6,7 @@ import ./shop { Shop }
 
 pub data Circle { center: Position, radius: F64 }
 
-// In squares. A letter, or a number of two digits, fits in this radius with its white edge.
+// In squares. A letter, or a number of two digits, fits in this radius.
 pub const label_radius = 0.65
 
 // Pages leave this much room around the grid.
