@@ -1,12 +1,10 @@
 # Notes
 
 ## Open questions about the spec
-- **What is "the word and"?** Here, it's in any case, and stands between spaces or commas. So
-  "B AND H" is read, but "BandH" and "hand" are refused.
-- **Can a name be empty, or have a colon in it?** Here, neither. A line ends its name at the first
-  colon, so two pupils on one line are refused, and not marked as one.
-- **Is a class file that isn't UTF-8 unreadable?** Here, it is (exit 1), since a guess could misspell
-  a name. A byte-order mark is skipped.
+- **Should a hint cross out every outclassed socket, even if that leaves just the answer?** The ticket
+  says every one. But in about one puzzle in nine, such as shop 1 with 3 lamps, the pupil could then
+  copy the letters that are left, against rule 6. Here the rule wins: in just those puzzles, one
+  outclassed socket isn't crossed out, or named in the printed line.
 
 ## Rules that must always hold
 1. The answer lights the whole floor.
@@ -18,11 +16,15 @@
 5. The wrong answer in the key is the most tempting one: it has as many lamps as the right answer,
    and lights the most floor. The corner shown dark really is dark.
 6. The puzzle sheet and the key show the same shop, and the sheet doesn't give the answer away.
+   That goes for the sheet with the hint too, which always leaves more sockets than there are lamps.
 7. Seeds last: a seed and a number of lamps always give the puzzle that they give today.
 8. A pupil is marked right exactly when their sockets are the key's. Any other answer misses a spot,
    or lights the whole floor with too many lamps. A line with no letters is no answer.
 9. What a pupil is told or shown is dark really is dark with their lamps, and the rest is lit.
 10. A pupil's page doesn't give the answer away, and says nothing of another pupil.
+11. No socket of the answer is ever crossed out.
+12. The printed line names just the sockets that the hint's page crosses out.
+13. The ordinary sheet and the key are the same with `--hint` as without it.
 
 ## Other rules that a user would notice
 - The sheet says how many lamps the answer has.
@@ -40,6 +42,18 @@
 - The exit code is 2 for a wrong option, and 1 if a page can't be saved. Pages saved before that one
   stay, so a sheet may be left without its key. No answer or marks are printed then.
 
+### The hint
+- `--hint` saves a third page after the key: the sheet, with the outclassed sockets crossed out and the
+  line "You won't need the crossed-out sockets." It shows no spots.
+- A socket is outclassed if one other socket lights all the spots that it lights, and at least one
+  more. So one that lights no spot is, and two that light the same spots don't outclass each other.
+- If only the answer would be left, the hint spares the first socket of the key's tempting mistake
+  that isn't in the answer.
+- After the answer, it prints "The hint crosses out B, C and E." With none, that's "nothing", and the
+  page is saved without its new line.
+- The crosses are plain in black and white. A socket's letter moves aside for one.
+- `--hint` with `--mark` is exit 2, names `--hint` and saves nothing, whatever else is missing.
+
 ### Marking
 - `--mark` needs `--seed` and `--lamps`, or exits with 2 and names what's missing. It saves no sheet
   or key.
@@ -47,6 +61,9 @@
   Spaces of any kind, commas, repeats and the word "and" are ignored among the letters. Names are
   trimmed, and may repeat. Blank lines are skipped, Windows line ends are accepted, and an empty file
   is a class of none.
+- "And" is a whole word in any case, so "B AND H" is read, but "BandH" is refused. A name ends at the
+  first colon, and can't be empty.
+- A class file that isn't UTF-8 is unreadable. A byte-order mark is skipped.
 - The first line of any other form is exit 2, with "line N", blank lines counted. An unreadable file
   is exit 1, with its name. Neither prints marks or saves anything.
 - The class file may be reached through links, but not through one that's inside the `--out` folder
