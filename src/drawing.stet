@@ -85,8 +85,7 @@ pub fn letter_position(plan: Shop, socket: Point) -> Position {
 }
 
 // A ring with a pinpoint at its center to lay the ruler on, and the socket's letter.
-pub fn socket(plan: Shop, socket: Socket, place: Point) -> Html {
-  (center, label) = (place.position(), letter_position(plan, place))
+pub fn socket(socket: Socket, center: Position, label: Position) -> Html {
   """
     <circle class="socket" cx="{x_of(center)}" cy="{y_of(center)}" r="0.34" fill="white" stroke="{ink}" stroke-width="0.06"/>
     <circle cx="{x_of(center)}" cy="{y_of(center)}" r="0.07"/>

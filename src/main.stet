@@ -5,8 +5,9 @@ import markup
 import ./audit
 import ./class_list
 import ./drawing
+import ./hint
 import ./key
-import ./lamps
+import ./lamps { Lamps }
 import ./maker { LampCount }
 import ./marking
 import ./retry
@@ -18,13 +19,18 @@ data Options {
   seed: Seed?,  // make this shop again (default: a new one)
   lamps: LampCount?,  // how many lamps the answer has: 3, 4 or 5 (default: 4)
   out: cli.File?,  // the folder to save in (default: the current one)
+  hint: Bool,  // also save an easier sheet, with the hopeless sockets crossed out
   mark: cli.File?,  // mark the answers in this file, such as "Ana: ADHI" (needs --seed and --lamps)
 }
 
 type Seed = Int where it >= 0, "can't be negative"
 
 Options is cli.Cli {
-  seed as "-s --seed N", lamps as "-l --lamps N", out as "-o --out FOLDER", mark as "--mark FILE"
+  seed as "-s --seed N",
+  lamps as "-l --lamps N",
+  out as "-o --out FOLDER",
+  hint as "--hint",
+  mark as "--mark FILE"
 }
 
 const program = "light-the-shop"
@@ -65,7 +71,13 @@ fn run(options: Options) {
   (plan, sockets) = (puzzle.division.shop, puzzle.division.sockets())
   save(folder, "{name}-puzzle.svg", sheet.draw(plan, sockets, lamp_count, seed))
   save(folder, "{name}-key.svg", key.draw(puzzle, caption))
+  crossed: Lamps? = if options.hint { hint.crossed_out(puzzle) } else { none }
+  if crossed is some(set) {
+    save(folder, "{name}-hint.svg", sheet.draw_with_hint(plan, sockets, set, lamp_count, seed))
+  }
+
   Console.print("{caption}: the answer is {lamps.names(puzzle.answer)}.")
+  if crossed is some(set) { Console.print(hint.report(set)) }
 }
 
 fn mark_class(file: Path, seed: Seed, lamp_count: LampCount, out: cli.File?) {
@@ -110,6 +122,7 @@ fn main() -> u8 {
   {
     match (options.mark, options.seed, options.lamps) {
       (none, _, _) => run(options)
+      _ if options.hint => return refuse("--hint can't be used with --mark")
       (some(file), some(seed), some(lamp_count)) =>
         mark_class(file.path(), seed, lamp_count, options.out)
       (_, none, none) => return refuse("--mark needs --seed and --lamps")

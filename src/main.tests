@@ -270,3 +270,76 @@ test "a pupil's page that can't be saved is reported with 1, and no marks are pr
     expect outcome.stdout == "Saved shop-1-4-lamps-spots.svg\n"
   })
 }
+
+test "--hint also saves an easier sheet, and says what it crosses out" with scenarios {
+  with_tool(() => {
+    (arguments, folder, seed, count, answer, crossed) = each(
+      ("--seed 1 --lamps 4 --hint", "", 1, 4, "A, D, H and I", "B, C, E, G, J and L"),
+      ("--hint --seed 7", "", 7, 4, "B, F, G and L", "D, E, H, I, J and K"),
+      (
+        "--seed 7 --lamps 5 --hint --out monday",
+        "monday/",
+        7,
+        5,
+        "A, B, F, G and J",
+        "C, D, E, H and I",
+      ),
+      ("--seed 2 --lamps 3 --hint", "", 2, 3, "A, H and L", "B, C, D, I, J and K"),
+      ("--seed 37 --lamps 3 --hint", "", 37, 3, "B, D and J", "E"),
+    )
+
+    name = "shop-{seed}-{count}-lamps"
+    expect run_command(arguments) == CommandResult {
+      stdout: """
+        Saved {name}-puzzle.svg
+        Saved {name}-key.svg
+        Saved {name}-hint.svg
+        Shop {seed}, {count} lamps: the answer is {answer}.
+        The hint crosses out {crossed}.
+
+        """,
+    }
+
+    expect saved("{folder}{name}-hint.svg").contains("You won't need the crossed-out sockets.")
+  })
+}
+
+test "the sheet and the key are the same without --hint, and no hint is saved" with scenarios {
+  with_tool(() => {
+    expect run_command("-s 1 -l 3 -o plain").exit_code == 0
+    expect run_command("-s 1 -l 3 -o easy --hint").exit_code == 0
+    for page in ["puzzle", "key"] {
+      expect saved("easy/shop-1-3-lamps-{page}.svg") == saved("plain/shop-1-3-lamps-{page}.svg")
+    }
+
+    expect read_file("plain/shop-1-3-lamps-hint.svg") is none
+  })
+}
+
+test "a hint that can't be saved is reported with 1, and no answer is printed" with scenarios {
+  with_tool(() => {
+    write_file("shop-1-4-lamps-hint.svg/note.txt", "in the way\n")
+    outcome = run_command("--seed 1 --lamps 4 --hint")
+    expect outcome.exit_code == 1 and outcome.stderr.contains("shop-1-4-lamps-hint.svg")
+    expect outcome.stdout == "Saved shop-1-4-lamps-puzzle.svg\nSaved shop-1-4-lamps-key.svg\n"
+  })
+}
+
+test "--hint with --mark is refused with 2, whatever else is wrong, and saves nothing"
+    with scenarios {
+  with_tool(() => {
+    write_file("class.txt", "Ana: ADHI\n")
+    outcome = run_command(
+      each(
+        "--seed 1 --lamps 4 --hint --mark class.txt",
+        "--seed 1 --lamps 4 --mark missing.txt --hint",
+        "--hint --mark class.txt",
+      )
+    )
+
+    expect outcome.exit_code == 2 and outcome.stdout == "" and outcome.stderr.contains("--hint")
+    for page in ["puzzle", "key", "hint", "spots"] {
+      expect read_file("shop-1-4-lamps-{page}.svg") is none
+    }
+  })
+}

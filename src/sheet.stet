@@ -1,9 +1,11 @@
 // The pupil's sheet. It's given only the plan, the sockets and two numbers, and no text, so it
-// can't be handed the answer to print.
+// can't be handed the answer to print. The sheet with the hint also gets the sockets to cross out.
 import markup
 import ./dots
 import ./drawing { Frame, faint_ink, ink, number }
-import ./geometry { Point }
+import ./geometry { Point, Position }
+import ./labels { Circle }
+import ./lamps { Lamps }
 import ./shop { Shop }
 
 pub const floor_color = "#fffdf7"
@@ -24,9 +26,56 @@ pub fn answer_boxes(lamp_count: Int) -> List<Html> {
   boxes
 }
 
-pub fn draw(plan: Shop, sockets: [Point], lamp_count: Int, seed: Int) -> Html {
+// The ends of one stroke, and then of the other. They reach well past the socket's ring, since a
+// cross inside a ring is the sign for a lamp.
+fn cross_tips(socket: Point) -> List<Position> {
+  center = socket.position()
+  [(-0.55, -0.55), (0.55, 0.55), (-0.55, 0.55), (0.55, -0.55)].map(((x, y)) => Position {
+    x: center.x + x,
+    y: center.y + y,
+  })
+}
+
+fn cross(socket: Point) -> Html {
+  tips = cross_tips(socket)
+  """
+    <path class="cross" d="M{drawing.points(tips[..2])}M{drawing.points(tips[2..])}" stroke="{ink}" stroke-width="0.15" stroke-linecap="round"/>
+
+    """
+}
+
+// Letters keep clear of the crosses' tips.
+fn socket_marks(plan: Shop, sockets: [Point], crossed: Lamps) -> List<Html> {
+  crosses = lamps.sockets(crossed).map(socket => sockets[socket])
+  tips = crosses.flat_map(place => cross_tips(place)).map(center => Circle { center, radius: 0.1 })
+  letters = labels.for_sockets(plan, sockets, tips)
   var marks = List<Html>()
-  for socket, place in sockets { marks.push(drawing.socket(plan, socket, place)) }
+  for socket, place in sockets {
+    marks.push(drawing.socket(socket, place.position(), letters[socket]))
+  }
+
+  marks + crosses.map(place => cross(place))
+}
+
+pub fn draw(plan: Shop, sockets: [Point], lamp_count: Int, seed: Int) -> Html {
+  draw_with_hint(plan, sockets, 0, lamp_count, seed)
+}
+
+pub fn draw_with_hint(
+  plan: Shop,
+  sockets: [Point],
+  crossed: Lamps,
+  lamp_count: Int,
+  seed: Int,
+) -> Html {
+  marks = socket_marks(plan, sockets, crossed)
+  hint_line: Html = if crossed == 0 {
+    ""
+  } else {
+    """
+      <text x="4" y="211" font-size="4" font-weight="bold">You won't need the crossed-out sockets.</text>
+      """
+  }
 
   body: Html = """
     <text x="124" y="11" font-size="3.6">Name</text>
@@ -37,7 +86,7 @@ pub fn draw(plan: Shop, sockets: [Point], lamp_count: Int, seed: Int) -> Html {
     <text x="4" y="34">Light goes in straight lines from the center of a socket. Walls and shelves (the solid blocks)</text>
     <text x="4" y="40">stop it, and it doesn’t bounce. Rule a line from a socket past a corner to see where a shadow falls.</text>
     </g>
-    {drawing.plan("puzzle", plan, frame, floor_color, "{marks}")}
+    {drawing.plan("puzzle", plan, frame, floor_color, "{marks}")}{hint_line}
     <text x="4" y="221.5" font-size="4.4" font-weight="bold">Put the lamps in</text>
     {answer_boxes(lamp_count)}
     <g font-size="3.6">

@@ -14,3 +14,12 @@ test "the sample dot is 3 mm across, which is half a square of the plan" {
   expect elbow_sheet(3).contains(`<g id="puzzle" transform="translate(5 48) scale(6)">`)
   expect elbow_sheet(3).contains(`r="1.5"`)
 }
+
+test "the hint has a cross on each socket that it's given, and a line about them" {
+  sockets = [at(2, 11), at(3, 3), at(7, 1)]
+  page = draw_with_hint(samples.elbow(), sockets, lamps.only(1), 3, 7).xml()
+  expect page.count(`class="cross"`) == 1
+  expect page.contains(`d="M2.45,23.55 3.55,22.45M2.45,22.45 3.55,23.55"`)
+  expect page.contains(">You won't need the crossed-out sockets.</text>")
+  expect not elbow_sheet(3).contains("cross")
+}
