@@ -51,7 +51,7 @@ fn save(folder: Path, name: Str, page: Html) {
 }
 
 fn run(options: Options) {
-  // Both pages are drawn from the one puzzle that was made. The sheet gets its shop and its
+  // The pages are drawn from the one puzzle that was made. The sheet gets its shop and its
   // sockets, and otherwise only the two numbers that it was made from.
   claim maker.make.calls.size <= 1
   claim before key.draw(drawn, _) { audit.is_sound(drawn) }
@@ -60,6 +60,21 @@ fn run(options: Options) {
     last maker.make(seed, lamp_count) returned made
       and identical(plan, made.division.shop)
       and sockets == made.division.reaches.map(reach => reach.lamp)
+  }
+
+  // So does the hint, with the sockets to cross out. The ordinary sheet is drawn with none.
+  claim before sheet.draw_with_hint(plan, sockets, crossed, lamp_count, seed) {
+    last maker.make(seed, lamp_count) returned made
+      and identical(plan, made.division.shop)
+      and sockets == made.division.reaches.map(reach => reach.lamp)
+      and (crossed == 0 or crossed == hint.crossed_out(made))
+  }
+
+  // The printed line gets the same sockets as the hint's page.
+  claim before hint.report(named) {
+    last sheet.draw_with_hint(crossed: named) returned _
+      and last maker.make returned made
+      and named == hint.crossed_out(made)
   }
 
   folder = make_folder(options.out)
