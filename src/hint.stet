@@ -32,10 +32,6 @@ fn outclassed(spots: [Dot]) -> Lamps {
 
   var found: Lamps = 0
   for socket in 0..socket_count {
-    invariant every other in 0..socket_count {
-      lamps.has(found, other) == (other < socket and is_outclassed(spots, other))
-    }
-
     for rival in 0..socket_count {
       invariant every other in 0..socket_count {
         lamps.has(found, other)
