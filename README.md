@@ -6,6 +6,7 @@ sockets: which few of them light every corner of the floor?
     stet release -o out/light-the-shop
     out/light-the-shop                                  # a new shop that needs 4 lamps
     out/light-the-shop --seed 1 --lamps 3 --out monday  # an easier one, the same every time
+    out/light-the-shop --seed 1 --lamps 4 --hint        # also a sheet with fewer sockets to try
     out/light-the-shop --seed 1 --lamps 4 --mark class.txt
 
 `--lamps` may be 3, 4 or 5. A run takes up to a few seconds, prints the answer, and saves two pages
@@ -16,6 +17,14 @@ that fit A4 or US Letter. Print them at 100%.
   dark corner left by the most tempting wrong answer, and draws the ruler lines that explain it.
 
 A seed and a number of lamps will always give the same puzzle, so an old sheet can still be marked.
+
+## A hint
+`--hint` also saves `shop-1-4-lamps-hint.svg`, an easier sheet of the same shop, and prints a line such
+as "The hint crosses out B, C, E, G, J and L." The whole class shares one key, and is marked alike.
+
+A socket is crossed out if one other socket lights all the spots (see below) that it lights, and at
+least one more. In about one puzzle in nine, that would leave just the answer. The hint then spares
+one more socket, so that there's still something to work out. `--hint` can't be used with `--mark`.
 
 ## Marking a class
 `--mark` takes the seed and the number of lamps from the foot of the sheet, and a UTF-8 file with a
@@ -47,6 +56,7 @@ that fails any of that, and `sheet` and `key` draw one that passes.
 Those dots are the spots. `class_list` reads a class, `marking` marks it, and `spot_map` and `retry`
 draw the teacher's page and the pupils'. They share `darkness`, `overlay` and `labels` with the key,
 for the dark floor and its dashed lines, the marks on top, and where letters and numbers go.
+`hint` chooses the sockets to cross out, going by the spots, and `sheet` draws the crosses.
 
 Before anything is saved, `audit` checks the finished puzzle again from its walls alone, using
 `shadows`, `survey`, `disc` and `regions`. `ruler` defines "floor", "lit" and "dark" for the claims,
@@ -84,8 +94,11 @@ pieces and their areas, and tries another room if it lacks them. It's proved to 
 - Given the pieces' areas, no wrong set of the answer's size leaves less dark than the tempting one.
 - A puzzle has 12 sockets, and its walls are the sides of its outline and its shelves.
 - The key is drawn from the audited puzzle. The sheet is given that puzzle's shop and sockets, the
-  seed and the number of lamps, and nothing else.
+  seed and the number of lamps, and nothing else. The hint's page is also given the sockets to cross
+  out, and the printed line is given the same ones.
 - Given the pieces, each scarce set has one spot, and there are no others.
+- The hint never chooses a socket of the answer, and always leaves more sockets than there are lamps.
+  Given the spots, it chooses just the outclassed sockets, less one if only the answer would be left.
 - An answer is marked right exactly when its sockets are the key's. Any other is empty, or lights
   every piece with more lamps, or misses a spot. It's then given just the spots that have none of its
   sockets.
@@ -103,6 +116,9 @@ pieces and their areas, and tries another room if it lacks them. It's proved to 
   the marking pages show what was worked out. So is that a spot's sockets light all of its dot.
   test/marks.py works these out again from the sheet, and checks every word on a pupil's page.
   test/every_answer.py checks the printed marks of all 4,096 answers to one puzzle.
+- That the hint's page and its printed line show the sockets that were chosen, which socket is spared,
+  that letters stay clear of the crosses, and that `--hint` leaves the sheet and the key as they are.
+  test/hints.py works the crosses out again from the sheet.
 - That rings stay clear of text, and sockets readable. A name is shrunk by an estimate of its width,
   which a few very wide symbols could exceed.
 - That seeds last. test/seeds.py pins 36 puzzles.
