@@ -63,68 +63,67 @@ Before anything is saved, `audit` checks the finished puzzle again from its wall
 and `rules` states the puzzle's rules in those words.
 
 ## How far to trust it
-**Checked on every run,** by an audit that's proved sufficient. A puzzle that fails it stops the
-program with exit code 101, and no page is saved. For a puzzle that passes, this is proved of every
-point whose coordinates are 64-bit fractions:
-- The answer lights the whole floor: one of its lamps has a straight line to the point that passes
+The proofs are about what the program works out. That the pages and the printed lines show it is
+only tested, for every rule here.
+
+**Checked on every run,** by the audit. A puzzle that fails it stops the program with exit code 101,
+and no page is saved. For a puzzle that passes, it's proved that:
+- The answer lights the whole floor. Every point has a straight line to one of its lamps that passes
   through no wall or shelf.
-- Any other set of that size or smaller leaves a dot 3 mm across that's all on the floor and all
-  dark. So does any larger set that doesn't light the whole floor. The proved dot is 2.9998 mm, to
-  allow for rounding.
-- The pieces fill the floor, and each is marked with just the sockets that light it.
-- The triangles of a lamp's polygon hold all of its light, and no shadow. A second check, also proved
-  sufficient, finds no wall inside one.
-- The tempting answer leaves such a dot at the place that the key is given to ring, and so do a
-  pupil's lamps at each spot that they're marked as missing.
+- Any other set of that size or smaller leaves room for a 3 mm dot that's all on the floor and all
+  dark. So does any larger set that doesn't light the whole floor.
+- There's such a dot in the tempting answer's dark corner, and at each spot that a pupil is marked as
+  missing.
 - A pupil who's marked right, or as having too many lamps, lights the whole floor.
-- For any lamps, the pieces that a page is given to paint dark are dark, and the rest of the floor is
-  lit.
+- The pieces cover the floor, and each lists just the sockets that light it. So for any lamps, the
+  pieces that list none of them are dark, and the rest of the floor is lit.
+- The triangles that make up a lamp's polygon hold all of its light, and no shadow or wall.
 
-A point that's exactly in line with a wall, or with a lamp and a corner, may count as both lit and
-dark in these claims. That happens at the very edge of a shadow, and on a line through two corners
-of a shelf, but never over an area. "Floor" means on the grid, and an odd number of walls from the
-street. That a plan off the grid is refused is only tested.
+The proved dot is 2.9998 mm across, to allow for rounding. A "point" is one whose coordinates are
+64-bit fractions, and it's "floor" if it's on the grid and an odd number of walls from the street. A
+point exactly in line with a wall, or with a lamp and a corner, may count as both lit and dark. That
+happens along lines, such as the edge of a shadow, and never over an area.
 
-The search also checks each puzzle for five near misses and two lamps that take thought, going by the
-pieces and their areas, and tries another room if it lacks them. It's proved to return no other kind.
+The search also checks that each puzzle is hard enough, and is proved to return no other kind. Going
+by the pieces and their areas, at least five wrong answers of the right size light over 99% of the
+floor, and at least two of the answer's sockets light no place that only they can reach.
 
 **Proved,** with no check at run time:
-- Given the pieces, the search for the answer finds the one smallest set whenever there is one. A
-  set's size is the number of its sockets.
-- Given the pieces' areas, no wrong set of the answer's size leaves less dark than the tempting one.
-- A puzzle has 12 sockets, and its walls are the sides of its outline and its shelves.
-- The key is drawn from the audited puzzle. The sheet is given that puzzle's shop and sockets, the
-  seed and the number of lamps, and nothing else. The hint's page is also given the sockets to cross
-  out, and the printed line is given the same ones.
-- Given the pieces, each scarce set has one spot, and there are no others.
+- A puzzle has 12 sockets, and the walls that stop its light are the sides of its outline and shelves.
+- If one set of sockets lights every piece with fewer lamps than any other, the search finds it.
+- Going by the pieces' areas, no wrong set of the answer's size leaves less dark than the tempting one.
+- The spots are the hardest places to light. A set of sockets has one spot if some piece is lit by
+  exactly those, and no piece by only some of them. There are no other spots.
+- A pupil is marked right exactly when the sockets read for them are the key's. Any other answer is
+  empty, or lights everything with more lamps, or misses a spot. The spots that it's said to miss are
+  just those that have none of its sockets.
 - The hint never chooses a socket of the answer, and always leaves more sockets than there are lamps.
-  Given the spots, it chooses just the outclassed sockets, less one if only the answer would be left.
-- An answer is marked right exactly when its sockets are the key's. Any other is empty, or lights
-  every piece with more lamps, or misses a spot. It's then given just the spots that have none of its
-  sockets.
-- A class is marked against the audited puzzle of its seed. A pupil's page is given that puzzle's
-  floor, one pupil, and the numbers and places of the spots that they missed. It isn't given the
-  answer or the rest of the class.
+  It chooses just the sockets that "A hint" describes above. The printed line is given the same ones
+  as the hint's page.
+- The sheet and the hint's page are given the shop and sockets of the key's puzzle, which is the
+  audited one. The marks and the pupils' pages come from an audited puzzle too, and a pupil's page is
+  given just the spots that this pupil missed.
 - No folder is made and no page is saved for a class file that's refused.
 
 **Only tested:**
-- That the pages and the printed answer show what was worked out. The proofs go by a polygon's
-  edges, and stop before its corners are rounded and drawn. test/pages.py solves the puzzle again
-  from the saved pictures. It also checks the sheet's words, boxes and scale, which is what makes
-  the dot 3 mm on paper, and the key's labels, paint and ruler lines.
-- Reading a class file, the order of the spots, the counts of pupils, and that the printed marks and
-  the marking pages show what was worked out. So is that a spot's sockets light all of its dot.
-  test/marks.py works these out again from the sheet, and checks every word on a pupil's page.
-  test/every_answer.py checks the printed marks of all 4,096 answers to one puzzle.
-- That the hint's page and its printed line show the sockets that were chosen, which socket is spared,
-  that letters stay clear of the crosses, and that `--hint` leaves the sheet and the key as they are.
-  test/hints.py works the crosses out again from the sheet.
-- That rings stay clear of text, and sockets readable. A name is shrunk by an estimate of its width,
-  which a few very wide symbols could exceed.
-- That seeds last. test/seeds.py pins 36 puzzles.
-- That areas are measured correctly, and that pieces don't overlap. The choice of the tempting answer,
-  the percentages and the near misses rest on that. The scripts work out all three again from the
-  sheet.
-- That sockets keep their distances and are lettered from left to right, and how pages are saved.
+- That no page for pupils gives the answer away, and that a pupil's page says nothing of another
+  pupil. The scripts check every word on those pages.
+- That the puzzle is the one that `--seed` and `--lamps` ask for, and that seeds last. test/seeds.py
+  pins 36 puzzles.
+- That each page is saved under the right name, in the right folder.
+- All that's drawn and printed, including the scale that makes the dot 3 mm on paper. test/pages.py
+  solves the puzzle again from the saved pictures. test/marks.py and test/hints.py work out the marks
+  and the crosses again from the sheet, and test/every_answer.py checks the printed marks of all 4,096
+  answers to one puzzle.
+- Reading a class file, the order of the spots, the counts of pupils, and that a spot's sockets light
+  all of its dot.
+- Which socket the hint spares, that the ordinary sheet has no crosses, and that `--hint` leaves the
+  sheet and the key as they are.
+- That areas are measured correctly, and that pieces don't overlap or leave the floor. The choice of
+  the tempting answer and all percentages rest on that. The scripts work them out again from the sheet.
+- That rings and crosses stay clear of text, and sockets readable. A name is shrunk by an estimate of
+  its width, which a few very wide symbols could exceed.
+- That sockets keep their distances and are lettered from left to right, and that a plan off the grid
+  is refused.
 - That the search ends, and that its puzzle passes the audit. All of 9,000 did, and the slowest took
   6 seconds.
