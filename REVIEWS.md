@@ -35,3 +35,32 @@ None of these is a bug by the spec or NOTES.md. The marks are for `--seed 1 --la
 The other named gaps are as described, and unlikely to hurt. A name of 25 `‱` runs off the page. A
 class file behind a link that leads out of `--out` is refused. So is `--out new/../other`, with exit 1,
 if `new` doesn't exist.
+
+## 2027-01-07, of e296ae9
+
+**No bug found.** This review looked where the one above didn't.
+
+### Tried
+- 24,000 more puzzles with `--hint`, from the release build: 8,000 random seeds, with 3, 4 and 5 lamps.
+  All passed the audit, no two share a shop, and the slowest took 2.4 s. The drawn crosses always
+  matched the printed line, and spared the answer. Six hints had nothing to cross out.
+- Whether the layout gives the answer away. Picking the sockets nearest to, or farthest from, the
+  walls, the center or each other solves under 1% of them.
+- 1,696 pupils' pages in 222 puzzles, with near misses and random answers. All passed marks.py's checks.
+- All five kinds of page, printed to PDF in Chromium on A4 and US Letter. Each fits one page, at true
+  scale. I looked at six pages, four of them in gray, and none on paper.
+- A file-size limit reached in mid-page, 40 runs killed while saving, and a pipe or a folder in a page's
+  place. None left a broken page. Both builds, one core and an empty environment give the same pages.
+- Odd seeds and file names, joined class files, spreadsheet exports, and names with right-to-left or
+  invisible characters.
+
+### For the owner to decide
+Neither is a bug by the spec or NOTES.md.
+
+1. **A second `--mark` silently replaces the first.** With `--seed 1 --lamps 4 --mark 7a.txt --mark
+   7b.txt`, only 7b is marked, with exit 0 and no warning, even if 7a.txt doesn't exist. By contrast,
+   `--mark 7a.txt 7b.txt` is refused with exit 2. Should the repeated option be refused too?
+2. **Rarely, a socket hides much of the key's dark corner.** In `--seed 730735 --lamps 4`, the empty
+   socket D stands in the ringed patch. Only 2.6 mm² of darkness shows, which is hard to make out in
+   black and white. That was the least of 1,437 keys measured in pixels, among them all that have a
+   socket near the ring's center. Next is shop 271603 with 3 lamps, at 3.2 mm².
