@@ -343,3 +343,70 @@ test "--hint with --mark is refused with 2, whatever else is wrong, and saves no
     }
   })
 }
+
+test "marking a corrected file names the pages that are now out of date" with scenarios {
+  with_tool(() => {
+    write_file("class.txt", "Ana: ADHI\nBen: ADIJ\nCy: BDHI\n")
+    write_file("corrected.txt", "Ben: ADIJ\nAna: ADHI\nCy: ADHI\n")
+    expect run_command("--seed 1 --lamps 4 --mark class.txt") == CommandResult {
+      stdout: """
+        Saved shop-1-4-lamps-spots.svg
+        Saved shop-1-4-lamps-pupil-2.svg
+        Saved shop-1-4-lamps-pupil-3.svg
+        Ana: ADHI is right
+        Ben: ADIJ lights 99.13%, misses 3 and 5
+        Cy: BDHI lights 99.72%, misses 8
+        Shop 1, 4 lamps: 1 of 3 right.
+        Spot 3, lit by CH: missed by 1
+        Spot 5, lit by EFH: missed by 1
+        Spot 8, lit by AEFJKL: missed by 1
+
+        """,
+    }
+
+    expect run_command("--seed 1 --lamps 4 --mark corrected.txt") == CommandResult {
+      stdout: """
+        Saved shop-1-4-lamps-spots.svg
+        Saved shop-1-4-lamps-pupil-1.svg
+        Ben: ADIJ lights 99.13%, misses 3 and 5
+        Ana: ADHI is right
+        Cy: ADHI is right
+        Shop 1, 4 lamps: 2 of 3 right.
+        Spot 3, lit by CH: missed by 1
+        Spot 5, lit by EFH: missed by 1
+        Out of date: shop-1-4-lamps-pupil-2.svg
+        Out of date: shop-1-4-lamps-pupil-3.svg
+
+        """,
+    }
+
+    expect saved("shop-1-4-lamps-pupil-3.svg").contains(">Cy</text>")
+  })
+}
+
+test "only this puzzle's pupils' pages in the --out folder are out of date, in order of number"
+    with scenarios {
+  with_tool(() => {
+    write_file("class.txt", "Ana: ADHI\nBen: ADIJ\n")
+    write_file("shop-1-4-lamps-pupil-4.svg", "old\n")
+    for page in ["pupil-10", "pupil-9", "pupil-2", "pupil-03", "pupil-0", "pupil-3 copy", "key"] {
+      write_file("monday/shop-1-4-lamps-{page}.svg", "old\n")
+    }
+
+    for other in ["11-4", "1-3"] { write_file("monday/shop-{other}-lamps-pupil-3.svg", "old\n") }
+    expect run_command("--seed 1 --lamps 4 --mark class.txt --out monday") == CommandResult {
+      stdout: """
+        Saved shop-1-4-lamps-spots.svg
+        Saved shop-1-4-lamps-pupil-2.svg
+        Ana: ADHI is right
+        Ben: ADIJ lights 99.13%, misses 3 and 5
+        Shop 1, 4 lamps: 1 of 2 right.
+        Spot 3, lit by CH: missed by 1
+        Spot 5, lit by EFH: missed by 1
+        Out of date: shop-1-4-lamps-pupil-9.svg
+        Out of date: shop-1-4-lamps-pupil-10.svg
+
+        """,
+    }
+  })
+}
