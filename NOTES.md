@@ -25,6 +25,8 @@
 11. No socket of the answer is ever crossed out.
 12. The printed line names just the sockets that the hint's page crosses out.
 13. The ordinary sheet and the key are the same with `--hint` as without it.
+14. After a marking that succeeds with no warning, each pupil's page of that puzzle in the folder is
+    named once, as saved or as out of date, and none has been deleted.
 
 ## Other rules that a user would notice
 - The sheet says how many lamps the answer has.
@@ -73,6 +75,11 @@
   sockets first, then alphabetically. An answer misses a spot if it has none of its sockets.
 - It prints the pages saved, the teacher's first, then each pupil's mark in the file's order, the
   number right, and the missed spots, most missed first and ties by number. Percentages round down.
+- Last, it prints "Out of date:" and the name of each pupil's page of this puzzle that's in the folder
+  and that this run didn't save, in order of number. Only the name counts, so a folder or a link may be
+  named. It must be one that marking could save: the number is from 1 to 2^63 - 1, with no leading 0.
+- If the folder can't be listed, the marks are still printed, with exit 0 and a warning on standard
+  error.
 - "No answer" misses no spot. Only a pupil who misses one gets a page, which is numbered by their
   place among all the pupils.
 - A name is shown as typed, and shrunk to fit its page. A control character other than a tab is

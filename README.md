@@ -44,7 +44,12 @@ whole floor. NOTES.md has the exact rules. These pages go to `--out`, in place o
 - `shop-1-4-lamps-spots.svg` is the teacher's, with every spot, its sockets and how many missed it.
 - `shop-1-4-lamps-pupil-2.svg` goes back to the second pupil, for another try. It shows the floor that
   their lamps leave dark, and rings each spot that they missed. Only a pupil who misses a spot gets
-  one. Nothing is deleted, so give each class its own folder.
+  one.
+
+Nothing is deleted, and pages of the same name are replaced, so give each class its own folder. If you
+correct the file and mark again, the last lines name the old pages that you shouldn't hand out:
+
+    Out of date: shop-1-4-lamps-pupil-3.svg
 
 ## How it works
 `rooms` draws up a shop, and `maker` tries sockets in it. For each socket, `light` works out the lit
@@ -103,14 +108,15 @@ floor, and at least two of the answer's sockets light no place that only they ca
 - The sheet and the hint's page are given the shop and sockets of the key's puzzle, which is the
   audited one. The marks and the pupils' pages come from an audited puzzle too, and a pupil's page is
   given just the spots that this pupil missed.
-- No folder is made and no page is saved for a class file that's refused.
+- No folder is made and no page is saved for a class file that's refused. Marking deletes no file.
 
 **Only tested:**
 - That no page for pupils gives the answer away, and that a pupil's page says nothing of another
   pupil. The scripts check every word on those pages.
 - That the puzzle is the one that `--seed` and `--lamps` ask for, and that seeds last. test/seeds.py
   pins 36 puzzles.
-- That each page is saved under the right name, in the right folder.
+- That each page is saved under the right name, in the right folder, and that marking names just the
+  pages that are out of date. test/marking_again.py tries that in cluttered folders.
 - All that's drawn and printed, including the scale that makes the dot 3 mm on paper. test/pages.py
   solves the puzzle again from the saved pictures. test/marks.py and test/hints.py work out the marks
   and the crosses again from the sheet, and test/every_answer.py checks the printed marks of all 4,096

@@ -3,6 +3,7 @@ stet 55 sha384:26ddffcae810c9e652173bd82c143449b901fbec22662ef3d37be99e9c436ea6b
 // All that this program may access. If its code needs more, stet check says what to add.
 limits src/main.stet
   may run nothing
-  may read $--mark
+  // Marking lists the working folder, for pages that are out of date.
+  may read $--mark, .
   // Not the whole working folder, since --out couldn't then follow a link that leads out of it.
   may edit $--out, shop-*.svg

@@ -45,6 +45,27 @@ fn make_folder(out: cli.File?) -> Path {
 
 fn file_stem(seed: Int, lamp_count: Int) -> Text { "shop-{seed}-{lamp_count}-lamps" }
 
+fn pupil_file(stem: Str, number: Int) -> Text { "{stem}-pupil-{number}.svg" }
+
+// The number of the pupil whose page would be saved under just this name.
+fn pupil_number(stem: Str, name: Str) -> Int? {
+  digits = try name.strip_prefix("{stem}-pupil-")
+  number = try digits.trim_suffix(".svg").parse_digits(10)
+  if number >= 1 and name == pupil_file(stem, number) { number } else { none }
+}
+
+// Names the pupils' pages in the folder, other than those with the numbers that were just saved.
+fn report_out_of_date(folder: Path, stem: Str, saved: Set<Int>) {
+  names = io.list_names(folder) catch e {
+    Log.line("light-the-shop: warning: couldn't look for pages that are out of date: {e}")
+    return
+  }
+
+  for number in names.filter_map(name => pupil_number(stem, name)).sorted() {
+    if not saved.has(number) { Console.print("Out of date: {pupil_file(stem, number)}") }
+  }
+}
+
 fn save(folder: Path, name: Str, page: Html) {
   io.save("{folder}/{name}", page.xml())
   Console.print("Saved {name}")
@@ -96,6 +117,10 @@ fn run(options: Options) {
 }
 
 fn mark_class(file: Path, seed: Seed, lamp_count: LampCount, out: cli.File?) {
+  // Nothing is deleted, and the only file that's read is the class's.
+  claim never uses files except [io.read_text, io.list_names, io.make_folders, io.save]
+  claim before io.read_text(path, _) { path == file }
+
   // A file that's refused leaves nothing behind.
   claim before make_folder(_) { class_list.parse returned _ }
   claim before save(_, _, _) { class_list.parse returned _ }
@@ -121,13 +146,16 @@ fn mark_class(file: Path, seed: Seed, lamp_count: LampCount, out: cli.File?) {
   name = file_stem(seed, lamp_count)
   miss_counts = marking.miss_counts(puzzle, pupils)
   save(folder, "{name}-spots.svg", spot_map.draw(puzzle, miss_counts, caption))
+  var saved = Set<Int>()
   for index, pupil in pupils {
     :misses(missed) = marking.mark(puzzle, pupil.chosen) else continue
     page = retry.draw(puzzle.division, pupil, missed, lamp_count, seed)
-    save(folder, "{name}-pupil-{index + 1}.svg", page)
+    save(folder, pupil_file(name, index + 1), page)
+    saved.add(index + 1)
   }
 
   for line in marking.report(puzzle, pupils, caption) { Console.print(line) }
+  report_out_of_date(folder, name, saved)
 }
 
 fn refuse(reason: LogLine) -> u8 { cli.report(cli.invalid(program, reason)) }

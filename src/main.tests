@@ -1,5 +1,6 @@
 // These tests run the real main on a simulated machine.
-import server/scenarios { CommandResult, read_file, run_command, write_file }
+import file_details
+import server/scenarios { CommandResult, main_host, read_file, run_command, write_file }
 
 fn with_tool(scene: fn()) {
   scenarios.run(main, autostart: false, files: [("taken", "")], scene)
@@ -408,5 +409,26 @@ test "only this puzzle's pupils' pages in the --out folder are out of date, in o
 
         """,
     }
+  })
+}
+
+test "a number that no pupil could have doesn't make a page" {
+  number = each("", "0", "-1", "+1", "01", "1.svg", "9223372036854775808")
+  expect pupil_number("shop", "shop-pupil-{number}.svg") is none
+}
+
+test "if the folder can't be listed, the marks are printed with a warning" with scenarios {
+  with_tool(() => {
+    write_file("class.txt", "Ana: ADHI\n")
+    write_file("drop-box/shop-1-4-lamps-pupil-1.svg", "old\n")
+    main_host().run_function(() => {
+      file_details.chmod("drop-box", 0o300) catch e { panic("{e}") }
+    })
+
+    outcome = run_command("-s 1 -l 4 --mark class.txt -o drop-box")
+    expect outcome.exit_code == 0
+    expect outcome.stderr.contains("warning") and outcome.stderr.contains("drop-box")
+    expect outcome.stdout
+      == "Saved shop-1-4-lamps-spots.svg\nAna: ADHI is right\nShop 1, 4 lamps: 1 of 1 right.\n"
   })
 }
