@@ -432,3 +432,35 @@ test "if the folder can't be listed, the marks are printed with a warning" with 
       == "Saved shop-1-4-lamps-spots.svg\nAna: ADHI is right\nShop 1, 4 lamps: 1 of 1 right.\n"
   })
 }
+
+test "an option that takes a value is refused with 2 if it's given twice, and saves nothing"
+    with scenarios {
+  with_tool(() => {
+    (arguments, option) = each(
+      ("--seed 1 --lamps 4 --mark 7a.txt --mark 7b.txt", "--mark"),
+      ("--seed 1 --lamps 4 --mark missing.txt --mark=7b.txt", "--mark"),
+      ("--seed 1 --lamps 4 -s 1", "--seed"),
+      ("--seed 2 --seed 1", "--seed"),
+      ("-s1 -s1", "--seed"),
+      ("-s 1 -l 3 --lamps=4", "--lamps"),
+      ("-s 1 -l 4 -l 4", "--lamps"),
+      ("-s 1 --out monday -o .", "--out"),
+      ("-s 1 -o monday -o monday", "--out"),
+    )
+
+    write_file("7a.txt", "Ana: ADHI\n")
+    write_file("7b.txt", "Ben: ADIJ\n")
+    outcome = run_command(arguments)
+    expect outcome.exit_code == 2 and outcome.stdout == "" and outcome.stderr.contains(option)
+    expect main_host().edit_disk(disk => {
+      not disk.is_folder("monday") and disk.files.all((path, _) => not path.ends_with(".svg"))
+    })
+  })
+}
+
+test "--hint takes no value, so it may be given twice" with scenarios {
+  with_tool(() => {
+    twice = run_command("-s 1 -l 3 --hint --hint")
+    expect twice.exit_code == 0 and twice == run_command("-s 1 -l 3 --hint")
+  })
+}
