@@ -43,6 +43,8 @@
   name are replaced, and nothing is deleted, not even a pupil's page from an earlier marking.
 - The exit code is 2 for a wrong option, and 1 if a page can't be saved. Pages saved before that one
   stay, so a sheet may be left without its key. No answer or marks are printed then.
+- An option that takes a value is exit 2 if it's given twice, in either spelling, even with the same
+  value. The message names its long form, and nothing is saved. `--hint` may be repeated.
 
 ### The hint
 - `--hint` saves a third page after the key: the sheet, with the outclassed sockets crossed out and the

@@ -161,7 +161,7 @@ fn mark_class(file: Path, seed: Seed, lamp_count: LampCount, out: cli.File?) {
 fn refuse(reason: LogLine) -> u8 { cli.report(cli.invalid(program, reason)) }
 
 fn main() -> u8 {
-  options = cli.read<Options>(program) catch e { return cli.report(e) }
+  options = cli.read<Options>(program, reject_repeats: true) catch e { return cli.report(e) }
   {
     match (options.mark, options.seed, options.lamps) {
       (none, _, _) => run(options)
