@@ -464,3 +464,37 @@ test "--hint takes no value, so it may be given twice" with scenarios {
     expect twice.exit_code == 0 and twice == run_command("-s 1 -l 3 --hint")
   })
 }
+
+test "a note isn't marked or counted, but a name may begin with #" with scenarios {
+  with_tool(() => {
+    write_file(
+      "class.txt",
+      "# Teacher: Ida\n#\nAna: ADHI\n  # Dee: ill\n#\tFay: absent\n#3: ADIJ\nEd: ill\n",
+    )
+    expect run_command("--seed 1 --lamps 4 --mark class.txt") == CommandResult {
+      stdout: """
+        Saved shop-1-4-lamps-spots.svg
+        Saved shop-1-4-lamps-pupil-2.svg
+        Saved shop-1-4-lamps-pupil-3.svg
+        Ana: ADHI is right
+        #3: ADIJ lights 99.13%, misses 3 and 5
+        Ed: IL lights 80.76%, misses 1, 2, 3, 5 and 7
+        Shop 1, 4 lamps: 1 of 3 right.
+        Spot 3, lit by CH: missed by 2
+        Spot 5, lit by EFH: missed by 2
+        Spot 1, lit by D: missed by 1
+        Spot 2, lit by AB: missed by 1
+        Spot 7, lit by FHJK: missed by 1
+
+        """,
+    }
+  })
+}
+
+test "notes count in a line's number, and # without a space doesn't begin one" with scenarios {
+  with_tool(() => {
+    write_file("class.txt", "# Class 7b\nAna: ADHI\n# Dee: absent\n#Ben was absent\n")
+    outcome = run_command("--seed 1 --lamps 4 --mark class.txt")
+    expect outcome.exit_code == 2 and outcome.stdout == "" and outcome.stderr.contains("line 4:")
+  })
+}
