@@ -57,3 +57,61 @@ test "any text is read or refused" (text: Text) {
 
   expect pupils.size <= text.count(":")
 }
+
+table Space   | typed: Str {
+  plain       | " "
+  tab         | "\t"
+  no_break    | "\u{a0}"
+  thin        | "\u{2009}"
+  ideographic | "\u{3000}"
+}
+
+table Name | typed: Str {
+  ana      | "Ana"
+  numbered | "#3"
+  hash     | "#"
+  hashes   | "## Al"
+  inner    | "Jo # 2"
+}
+
+// What a teacher means by a line. A note may say anything, even what looks like an answer.
+type Meaning =
+  | answer(Name, Lamps)
+  | blank
+  | bare_note
+  | note(Space, Text)
+  | note_like_answer(Space, Name, Lamps)
+  | slip(Name)
+
+data Line { indent: Space?, meaning: Meaning, is_from_windows: Bool }
+
+fn Line.typed(self) -> Text {
+  words: Text = match @meaning {
+    :answer(name, chosen) => "{name.typed}: {lamps.letters(chosen)}"
+    :blank => ""
+    :bare_note => "#"
+    :note(gap, said) => "#{gap.typed}{said.replace("\n", " ")}"
+    :note_like_answer(gap, name, chosen) => "#{gap.typed}{name.typed}: {lamps.letters(chosen)}"
+    :slip(name) => "{name.typed}'s absent"
+  }
+
+  "{@indent?.typed else ""}{words}{if @is_from_windows { "\r\n" } else { "\n" }}"
+}
+
+// The file gives just the answers that were meant, or is refused at its first slip.
+fn expect_read_as_meant(file: Str, lines: [Line]) {
+  var pupils = List<Pupil>()
+  for index, line in lines {
+    if line.meaning is :answer(name, chosen) { pupils.push(Pupil { name: name.typed, chosen }) }
+    if line.meaning is :slip(_) {
+      expect parse(file) fails BadLine { number: index + 1 }
+      return
+    }
+  }
+
+  expect parse(file) == pupils
+}
+
+test "a class is read as it was meant, whatever notes are among its lines" (lines: List<Line>) {
+  expect_read_as_meant(lines.map(line => line.typed()).join(""), lines)
+}
