@@ -27,6 +27,7 @@
 13. The ordinary sheet and the key are the same with `--hint` as without it.
 14. After a marking that succeeds with no warning, each pupil's page of that puzzle in the folder is
     named once, as saved or as out of date, and none has been deleted.
+15. Adding a note to a class file changes no mark and no page.
 
 ## Other rules that a user would notice
 - The sheet says how many lamps the answer has.
@@ -65,11 +66,13 @@
   Spaces of any kind, commas, repeats and the word "and" are ignored among the letters. Names are
   trimmed, and may repeat. Blank lines are skipped, Windows line ends are accepted, and an empty file
   is a class of none.
+- A line is a note if, once trimmed, it's `#` alone or begins with `#` and a space of any kind. It's
+  skipped like a blank line. `#3: ADIJ` is a pupil named "#3", and no other words are taken as a note.
 - "And" is a whole word in any case, so "B AND H" is read, but "BandH" is refused. A name ends at the
   first colon, and can't be empty.
 - A class file that isn't UTF-8 is unreadable. A byte-order mark is skipped.
-- The first line of any other form is exit 2, with "line N", blank lines counted. An unreadable file
-  is exit 1, with its name. Neither prints marks or saves anything.
+- The first line of any other form is exit 2, with "line N", blank lines and notes counted. An
+  unreadable file is exit 1, with its name. Neither prints marks or saves anything.
 - The class file may be reached through links, but not through one that's inside the `--out` folder
   and leads out of it. That counts as unreadable.
 - A set of sockets is scarce if some area is lit by exactly those, and none by only some of them. Each

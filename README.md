@@ -28,7 +28,17 @@ one more socket, so that there's still something to work out. `--hint` can't be 
 
 ## Marking a class
 `--mark` takes the seed and the number of lamps from the foot of the sheet, and a UTF-8 file with a
-line for each pupil, such as `Ben: a, d, i and j`. It prints:
+line for each pupil:
+
+    # Teacher: Ida
+    Ana: ADHI
+    Ben: a, d, i and j
+    Cy: ADHIK
+    Dee:
+    # Eli: ill
+
+A line that begins with `#` and a space is a note, and is skipped. **Anywhere else, a word such as "ill"
+is read as sockets,** so without its `#`, Eli's line would be marked as I and L. It prints:
 
     Ana: ADHI is right
     Ben: ADIJ lights 99.13%, misses 3 and 5

@@ -26,11 +26,19 @@ fn parse_line(line: Str) -> Pupil? {
   Pupil { name, chosen: try parse_letters(try letters) }
 }
 
-// Fails at the first line that's neither blank nor a pupil's.
+// The space after the # tells a note from a pupil with a name such as "#3".
+fn is_note(trimmed: Str) -> Bool {
+  rest = trimmed.strip_prefix("#") else return false
+  next = rest.chars.first() else return true
+  next.is_space()
+}
+
+// Fails at the first line that isn't blank, a note or a pupil's.
 pub fn parse(text: Str) -> List<Pupil> {
   var pupils = List<Pupil>()
   for index, line in text.lines() {
-    if unicode.trim(line).is_empty() { continue }
+    trimmed = unicode.trim(line)
+    if trimmed.is_empty() or is_note(trimmed) { continue }
     pupils.push(parse_line(line) else fail BadLine { number: index + 1 })
   }
 
