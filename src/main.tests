@@ -498,3 +498,29 @@ test "notes count in a line's number, and # without a space doesn't begin one" w
     expect outcome.exit_code == 2 and outcome.stdout == "" and outcome.stderr.contains("line 4:")
   })
 }
+
+test "class files that each begin with a byte-order mark may be joined" with scenarios {
+  with_tool(() => {
+    write_file(
+      "class.txt",
+      "\u{feff}Ana: ADHI\r\n\u{feff}\r\nBen: ADIJ\r\n\u{feff}Cy: BDHI\r\n\u{feff}# Class 7c\r\n",
+    )
+    expect run_command("--seed 1 --lamps 4 --mark class.txt") == CommandResult {
+      stdout: """
+        Saved shop-1-4-lamps-spots.svg
+        Saved shop-1-4-lamps-pupil-2.svg
+        Saved shop-1-4-lamps-pupil-3.svg
+        Ana: ADHI is right
+        Ben: ADIJ lights 99.13%, misses 3 and 5
+        Cy: BDHI lights 99.72%, misses 8
+        Shop 1, 4 lamps: 1 of 3 right.
+        Spot 3, lit by CH: missed by 1
+        Spot 5, lit by EFH: missed by 1
+        Spot 8, lit by AEFJKL: missed by 1
+
+        """,
+    }
+
+    expect saved("shop-1-4-lamps-pupil-3.svg").contains(">Cy</text>")
+  })
+}
