@@ -115,3 +115,14 @@ fn expect_read_as_meant(file: Str, lines: [Line]) {
 test "a class is read as it was meant, whatever notes are among its lines" (lines: List<Line>) {
   expect_read_as_meant(lines.map(line => line.typed()).join(""), lines)
 }
+
+// A line can begin with several, if the files that were joined before it held nothing else.
+type MarkCount = Int where 0 <= it <= 3
+
+test "a class is read as it was meant, whatever byte-order marks begin its lines" (
+  marked: List<(MarkCount, Line)>,
+  at_end: MarkCount,
+) {
+  file = marked.map(((marks, line)) => "\u{feff}".repeat(marks) + line.typed()).join("")
+  expect_read_as_meant(file + "\u{feff}".repeat(at_end), marked.map(((_, line)) => line))
+}
