@@ -27,7 +27,8 @@
 13. The ordinary sheet and the key are the same with `--hint` as without it.
 14. After a marking that succeeds with no warning, each pupil's page of that puzzle in the folder is
     named once, as saved or as out of date, and none has been deleted.
-15. Adding a note to a class file changes no mark and no page.
+15. Adding a note to a class file, or a byte-order mark to the start of a line, changes no mark and
+    no page.
 
 ## Other rules that a user would notice
 - The sheet says how many lamps the answer has.
@@ -70,7 +71,8 @@
   skipped like a blank line. `#3: ADIJ` is a pupil named "#3", and no other words are taken as a note.
 - "And" is a whole word in any case, so "B AND H" is read, but "BandH" is refused. A name ends at the
   first colon, and can't be empty.
-- A class file that isn't UTF-8 is unreadable. A byte-order mark is skipped.
+- A class file that isn't UTF-8 is unreadable. Byte-order marks are skipped at the start of any line,
+  so files may be joined, if each ends its last line.
 - The first line of any other form is exit 2, with "line N", blank lines and notes counted. An
   unreadable file is exit 1, with its name. Neither prints marks or saves anything.
 - The class file may be reached through links, but not through one that's inside the `--out` folder

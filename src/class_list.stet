@@ -26,6 +26,13 @@ fn parse_line(line: Str) -> Pupil? {
   Pupil { name, chosen: try parse_letters(try letters) }
 }
 
+// Files that were joined leave one at the start of a line, or several if some held nothing else.
+fn skip_byte_order_marks(line: Str) -> Str {
+  var rest = line
+  while rest.strip_prefix("\u{feff}") is some(after) { rest = after }
+  rest
+}
+
 // The space after the # tells a note from a pupil with a name such as "#3".
 fn is_note(trimmed: Str) -> Bool {
   rest = trimmed.strip_prefix("#") else return false
@@ -37,9 +44,9 @@ fn is_note(trimmed: Str) -> Bool {
 pub fn parse(text: Str) -> List<Pupil> {
   var pupils = List<Pupil>()
   for index, line in text.lines() {
-    trimmed = unicode.trim(line)
+    trimmed = unicode.trim(skip_byte_order_marks(line))
     if trimmed.is_empty() or is_note(trimmed) { continue }
-    pupils.push(parse_line(line) else fail BadLine { number: index + 1 })
+    pupils.push(parse_line(trimmed) else fail BadLine { number: index + 1 })
   }
 
   pupils
