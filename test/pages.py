@@ -309,6 +309,40 @@ def check_sockets_are_readable(panel):
         assert letter.get("paint-order") == "stroke" and float(letter.get("stroke-width")) >= 0.2
 
 
+def covers(shape, point):
+    """Whether a socket's circle or letter may paint the point, in any color."""
+    edge = float(shape.get("stroke-width", 0)) / 2
+    if shape.tag.endswith("}text"):
+        x, y = float(shape.get("x")), float(shape.get("y"))
+        return max(abs(point[0] - x), abs(point[1] - y)) < 0.41 * float(shape.get("font-size")) + edge
+    gap = math.dist(point, (float(shape.get("cx")), float(shape.get("cy")))) - float(shape.get("r"))
+    return (abs(gap) if shape.get("fill") == "none" else gap) < edge
+
+
+def probes_in(center, radius, count):
+    """Points spread evenly over a disc, like a sunflower's seeds."""
+    places = [(radius * math.sqrt((n + 0.5) / count), 2.399963 * n) for n in range(count)]
+    return [(center[0] + far * math.cos(way), center[1] + far * math.sin(way)) for far, way in places]
+
+
+def share_hidden(socket, dark_probes):
+    shapes = [each for each in socket.iter() if not each.tag.endswith("}g")]
+    return sum(any(covers(each, probe) for each in shapes) for probe in dark_probes) / len(dark_probes)
+
+
+def check_darkness_shows(panel):
+    """Empty sockets hide at most a third of the darkness in each ring."""
+    dark = [points(part, float) for part in find(panel, "dark")[0].get("d").split("Z")[:-1]]
+    for ring in find(panel, "ring"):
+        center, radius = (float(ring.get("cx")), float(ring.get("cy"))), float(ring.get("r"))
+        is_near = lambda socket: math.dist(center, *sockets_of(socket).values()) < radius + 2
+        near = list(filter(is_near, find(panel, "empty")))
+        if near:
+            probes = [p for p in probes_in(center, radius, 3000) if any(holds(part, p) for part in dark)]
+            hidden = sum(share_hidden(socket, probes) for socket in near)
+            assert hidden <= 1 / 3, f"{hidden:.0%} of the darkness is hidden"
+
+
 def text_boxes(page, panel):
     """The box of each text on the page or the plan, in millimeters, with room to spare."""
     left, top, square = frame_of(page, panel)
@@ -375,6 +409,7 @@ def check(seed, count):
     check_sockets_are_readable(right)
     check_sockets_are_readable(wrong)
     check_rings_are_clear(key, wrong)
+    check_darkness_shows(wrong)
 
     # The answer leaves nothing dark, however small.
     answer = lamps_of(right)
