@@ -150,6 +150,7 @@ def check_pupils_page(shop, page, name, chosen, places):
     probes = list(filter(shop.is_floor, probes))[::2] + [(x + 1e-3, y + 2e-3) for x, y in places.values()]
     pages.check_paint(plan, lambda probe: not set(shop.light_at(probe)).isdisjoint(chosen), probes)
     pages.check_ruler_lines(plan, lamps, dark)
+    pages.check_darkness_shows(plan)
 
 
 def mark(shop, pupils):
