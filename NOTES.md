@@ -94,6 +94,8 @@
 
 ### Looks, on the key and the marking pages
 - Rings stay clear of text. A socket's letter moves aside for one.
-- Empty sockets and their letters are easy to read, also in the dark.
+- Empty sockets and their letters are easy to read, also in the dark, where a socket's line turns white.
+  Those on one plan are all drawn alike, so that none stands out as part of the answer.
+- On the key and the pupils' pages, empty sockets hide at most a third of the darkness in a ring.
 - A dashed line runs from a lamp, and stops at the last darkness that it borders.
 - In the answer's picture, floor that one far lamp lights is plainly colored.

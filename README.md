@@ -139,6 +139,8 @@ floor, and at least two of the answer's sockets light no place that only they ca
   the tempting answer and all percentages rest on that. The scripts work them out again from the sheet.
 - That rings and crosses stay clear of text, and sockets readable. A name is shrunk by an estimate of
   its width, which a few very wide symbols could exceed.
+- That empty sockets hide at most a third of the darkness in a ring. test/small_patches.py tries the
+  smallest patches that have room for the dot.
 - That sockets keep their distances and are lettered from left to right, and that a plan off the grid
   is refused.
 - That the search ends, and that its puzzle passes the audit. All of 9,000 did, and the slowest took

@@ -38,8 +38,13 @@ fn ruler_lines(division: Division, chosen: Lamps) -> List<Segment> {
 // The dark floor and the dashed lines that bound it, to go on a plan. The floor's stroke is thinner
 // than those lines. Without it, a screen shows hairs of light where many small pieces meet.
 pub fn draw(division: Division, chosen: Lamps) -> Html {
+  patches = drawing.patches(division.dark_pieces(chosen))
   """
-    <path class="dark" d="{drawing.patches(division.dark_pieces(chosen))}" fill="{dark_color}" stroke="{dark_color}" stroke-width="0.03" stroke-linejoin="round"/>
+    <clipPath id="darkness"><path d="{patches}"/></clipPath>
+    <path class="dark" d="{patches}" fill="{dark_color}" stroke="{dark_color}" stroke-width="0.03" stroke-linejoin="round"/>
     <path class="ruler" d="{drawing.lines(ruler_lines(division, chosen))}" stroke="{alert}" stroke-width="0.07" stroke-dasharray="0.3 0.15"/>
     """
 }
+
+// Shows the marks only on the dark floor that `draw` has put on this page.
+pub fn only_in_the_dark(marks: Html) -> Html { "<g clip-path='url(#darkness)'>{marks}</g>" }

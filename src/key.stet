@@ -69,7 +69,7 @@ fn tempting_panel(puzzle: Puzzle) -> Html {
   marks: Html = """
     {darkness.draw(puzzle.division, puzzle.tempting)}
     {overlay.ring(ring)}
-    {overlay.sockets(puzzle.division, puzzle.tempting, [ring], _ => lamp_color)}
+    {overlay.sockets_over_darkness(puzzle.division, puzzle.tempting, [ring])}
     """
 
   // The ring may stick out 3.7 mm beyond the grid, so the words above and below leave it that much.

@@ -1,5 +1,6 @@
-// The marks that go over a painted plan. Each has a white edge, so that it reads on any paint.
+// The marks that go over a painted plan. Each is both dark and white, to read on any paint.
 import markup
+import ./darkness
 import ./division { Division }
 import ./drawing { alert, ink, number, x_of, y_of }
 import ./geometry { Position }
@@ -13,13 +14,31 @@ fn label(place: Position, words: Str, color: Str) -> Html {
     """
 }
 
-// A lamp is a solid disc. An empty socket is smaller and open, so that it hides little darkness.
+// A lamp is a solid disc. An empty socket is smaller and open.
 fn socket_mark(center: Position, lamp_color: Text?) -> Html {
   (x, y, radius) = (x_of(center), y_of(center), if lamp_color is none { "0.3" } else { "0.42" })
   """
     <circle cx="{x}" cy="{y}" r="{radius}" fill="none" stroke="white" stroke-width="0.18"/>
     <circle class="socket" cx="{x}" cy="{y}" r="{radius}" fill="{lamp_color else "none"}" stroke="{ink}" stroke-width="0.06"/>
     <circle cx="{x}" cy="{y}" r="0.07" stroke="white" stroke-width="0.08" paint-order="stroke"/>
+
+    """
+}
+
+// An empty socket with no white edge, which would hide too much of a small dark patch. It turns
+// white where it's in the dark. The worst patch for it is the disc that it just fills, and it
+// covers 32% of that, so there's no room for a thicker line or a smaller circle.
+fn thin_socket_mark(center: Position) -> Html {
+  (x, y) = (x_of(center), y_of(center))
+  white: Html = """
+    <circle cx="{x}" cy="{y}" r="0.34" fill="none" stroke="white" stroke-width="0.06"/>
+    <circle cx="{x}" cy="{y}" r="0.06" fill="white"/>
+    """
+
+  """
+    <circle class="socket" cx="{x}" cy="{y}" r="0.34" fill="none" stroke="{ink}" stroke-width="0.06"/>
+    <circle cx="{x}" cy="{y}" r="0.06" fill="{ink}"/>
+    {darkness.only_in_the_dark(white)}
 
     """
 }
@@ -34,24 +53,48 @@ pub fn ring(circle: Circle) -> Html {
     """
 }
 
-// All the sockets, with a lamp in each of the chosen ones. Their letters keep out of the circles.
-pub fn sockets(
+// Each socket's mark, and its letter, which keeps out of the circles.
+fn lettered(
   division: Division,
   chosen: Lamps,
   circles: [Circle],
-  color: fn(Socket) -> Text,
+  draw_mark: fn(Socket, Position) -> Html,
 ) -> List<Html> {
   places = division.sockets()
   letters = labels.for_sockets(division.shop, places, circles)
   var marks = List<Html>()
   for socket, place in places {
     is_lamp = lamps.has(chosen, socket)
-    mark = socket_mark(place.position(), if is_lamp { color(socket) } else { none })
+    mark = draw_mark(socket, place.position())
     letter = label(letters[socket], lamps.letter(socket), ink)
     marks.push("<g class='{if is_lamp { "lamp" } else { "empty" }}'>{mark}{letter}</g>\n")
   }
 
   marks
+}
+
+// All the sockets of a plan that shows no darkness, with a lamp in each of the chosen ones.
+pub fn sockets(
+  division: Division,
+  chosen: Lamps,
+  circles: [Circle],
+  color: fn(Socket) -> Text,
+) -> List<Html> {
+  lettered(division, chosen, circles, (socket, center) => {
+    socket_mark(center, if lamps.has(chosen, socket) { color(socket) } else { none })
+  })
+}
+
+// The same, to go over `darkness.draw`. All the empty sockets are drawn alike, and not just one
+// that's in a ring, since that one may well be in the answer.
+pub fn sockets_over_darkness(division: Division, chosen: Lamps, rings: [Circle]) -> List<Html> {
+  lettered(division, chosen, rings, (socket, center) => {
+    if lamps.has(chosen, socket) {
+      socket_mark(center, drawing.lamp_color)
+    } else {
+      thin_socket_mark(center)
+    }
+  })
 }
 
 // Each circle's number, with a line from one to the other, since circles may be close together.

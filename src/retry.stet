@@ -5,7 +5,7 @@ import markup
 import ./class_list { Pupil }
 import ./darkness
 import ./division { Division }
-import ./drawing { lamp_color, lamplight, number }
+import ./drawing { lamplight, number }
 import ./labels { Circle }
 import ./lamps
 import ./marking { Miss }
@@ -35,7 +35,7 @@ pub fn draw(division: Division, pupil: Pupil, missed: [Miss], lamp_count: Int, s
   marks: Html = """
     {darkness.draw(division, pupil.chosen)}
     {rings.map(ring => overlay.ring(ring))}
-    {overlay.sockets(division, pupil.chosen, rings, _ => lamp_color)}
+    {overlay.sockets_over_darkness(division, pupil.chosen, rings)}
     {overlay.numbers(division, rings, missed.map(miss => miss.number))}
     """
 

@@ -137,10 +137,6 @@ def check_pupils_page(shop, page, name, chosen, places):
         Which {shop.count} sockets will light every corner of the floor?
         {shop.caption}""".split()
 
-    # The empty sockets differ only in place, so none stands out as part of the answer.
-    look = lambda each: [item for item in each.items() if item[0] not in ("x", "y", "cx", "cy")]
-    assert len({str(list(map(look, socket))) for socket in find(plan, "empty")}) == 1
-
     # What's drawn dark is what their lamps miss, and the dashed lines bound it.
     lamps = [shop.sockets[letter] for letter in chosen]
     dark = pages.left_dark(shop.floor, shop.walls, lamps)

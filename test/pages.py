@@ -293,20 +293,43 @@ def check_ruler_lines(panel, lamps, dark):
                 assert any(is_on(line, middle) for line in lines)
 
 
+def check_turns_white_in_the_dark(panel, mark):
+    """The socket's line and pinpoint are dark, under a white copy that's cut to the dark floor."""
+    socket, pinpoint, copy, _ = mark
+    assert float(socket.get("stroke-width")) >= 0.06 and float(pinpoint.get("r")) >= 0.06
+    assert brightness(pinpoint.get("fill")) < 0.2
+    assert [{**each.attrib, "class": None} for each in copy] == [
+        {**socket.attrib, "class": None, "stroke": "white"},
+        {**pinpoint.attrib, "class": None, "fill": "white"},
+    ]
+    [clip] = tagged(panel, "clipPath")
+    assert copy.get("clip-path") == f"url(#{clip.get('id')})"
+    assert [each.get("d") for each in clip] == [find(panel, "dark")[0].get("d")]
+
+
 def check_sockets_are_readable(panel):
-    """Sockets and letters are dark on a white edge, at full strength, and over all the paint."""
+    """Sockets and letters read on any floor, at full strength, and over all the paint."""
     marks = [each for each in panel if each.get("class") in ("lamp", "empty")]
     painted = [each for each in panel if each.tag.endswith(("}path", "}polygon"))]
     assert len(marks) == 12 and list(panel).index(painted[-1]) < list(panel).index(marks[0])
     for mark in marks:
-        edge, socket, _, letter = mark
+        [socket], letter = find(mark, "socket"), mark[-1]
         assert not any("opacity" in name for each in mark.iter() for name in each.attrib)
         assert (socket.get("fill") == "none") == (mark.get("class") == "empty")
         assert brightness(socket.get("stroke")) < 0.2 and brightness(letter.get("fill")) < 0.2
-        assert edge.get("stroke") == letter.get("stroke") == "white"
+        assert letter.get("stroke") == "white"
+        assert letter.get("paint-order") == "stroke" and float(letter.get("stroke-width")) >= 0.2
+        if mark.get("class") == "empty" and find(panel, "dark"):
+            check_turns_white_in_the_dark(panel, mark)
+            continue
+        edge, _, _, _ = mark
+        assert edge.get("stroke") == "white"
         assert all(edge.get(name) == socket.get(name) for name in ("cx", "cy", "r"))
         assert float(edge.get("stroke-width")) > 2 * float(socket.get("stroke-width"))
-        assert letter.get("paint-order") == "stroke" and float(letter.get("stroke-width")) >= 0.2
+
+    # The empty sockets differ only in place, so none stands out as part of the answer.
+    look = lambda each: [item for item in each.items() if item[0] not in ("x", "y", "cx", "cy")]
+    assert len({str(list(map(look, socket.iter()))) for socket in find(panel, "empty")}) == 1
 
 
 def covers(shape, point):
