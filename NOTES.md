@@ -1,10 +1,9 @@
 # Notes
 
 ## Open questions about the spec
-- **Should a hint cross out every outclassed socket, even if that leaves just the answer?** The ticket
-  says every one. But in about one puzzle in nine, such as shop 1 with 3 lamps, the pupil could then
-  copy the letters that are left, against rule 6. Here the rule wins: in just those puzzles, one
-  outclassed socket isn't crossed out, or named in the printed line.
+- **Should a note that may hold another line be refused?** A note runs to the next line feed, as the
+  ticket has it. So if a file ends in a note with no line end, and another is joined to it, that one's
+  first pupil is skipped as part of the note. So is the rest of a file whose lines end in CR alone.
 
 ## Rules that must always hold
 1. The answer lights the whole floor.
@@ -54,7 +53,7 @@
 - A socket is outclassed if one other socket lights all the spots that it lights, and at least one
   more. So one that lights no spot is, and two that light the same spots don't outclass each other.
 - If only the answer would be left, the hint spares the first socket of the key's tempting mistake
-  that isn't in the answer.
+  that isn't in the answer. A hint may leave just one socket besides the answer's.
 - After the answer, it prints "The hint crosses out B, C and E." With none, that's "nothing", and the
   page is saved without its new line.
 - The crosses are plain in black and white. A socket's letter moves aside for one.

@@ -9,8 +9,8 @@ sockets: which few of them light every corner of the floor?
     out/light-the-shop --seed 1 --lamps 4 --hint        # also a sheet with fewer sockets to try
     out/light-the-shop --seed 1 --lamps 4 --mark class.txt
 
-`--lamps` may be 3, 4 or 5. A run takes up to a few seconds, prints the answer, and saves two pages
-that fit A4 or US Letter. Print them at 100%.
+`--lamps` may be 3, 4 or 5, and an option that takes a value may be given only once. A run takes up to
+a few seconds, prints the answer, and saves two pages that fit A4 or US Letter. Print them at 100%.
 
 - `shop-1-3-lamps-puzzle.svg` is the pupil's sheet, with the plan and sockets A to L.
 - `shop-1-3-lamps-key.svg` shades what each socket reaches, and shows the answer. It also rings the
@@ -131,8 +131,8 @@ floor, and at least two of the answer's sockets light no place that only they ca
   solves the puzzle again from the saved pictures. test/marks.py and test/hints.py work out the marks
   and the crosses again from the sheet, and test/every_answer.py checks the printed marks of all 4,096
   answers to one puzzle.
-- Reading a class file, the order of the spots, the counts of pupils, and that a spot's sockets light
-  all of its dot.
+- Reading the options and a class file, and that notes and byte-order marks change no mark.
+- The order of the spots, the counts of pupils, and that a spot's sockets light all of its dot.
 - Which socket the hint spares, that the ordinary sheet has no crosses, and that `--hint` leaves the
   sheet and the key as they are.
 - That areas are measured correctly, and that pieces don't overlap or leave the floor. The choice of
