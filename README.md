@@ -38,7 +38,7 @@ line for each pupil:
     # Eli: ill
 
 A line that begins with `#` and a space is a note, and is skipped. **Anywhere else, a word such as "ill"
-is read as sockets,** so without its `#`, Eli's line would be marked as I and L. It prints:
+is read as sockets,** so without its `#`, Eli's line would be marked as I and L. That file prints:
 
     Ana: ADHI is right
     Ben: ADIJ lights 99.13%, misses 3 and 5
