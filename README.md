@@ -48,6 +48,9 @@ is read as sockets,** so without its `#`, Eli's line would be marked as I and L.
     Spot 3, lit by CH: missed by 1
     Spot 5, lit by EFH: missed by 1
 
+A note runs to the next line feed, so a file must end its last line before it's joined to another.
+Lines that end in CR alone aren't read as lines.
+
 The numbered spots are the places that are hardest to light: lamps that reach them all light the
 whole floor. NOTES.md has the exact rules. These pages go to `--out`, in place of the sheet and key:
 

@@ -126,8 +126,8 @@ pub proof fn dark_corner_is_dark(puzzle: Puzzle) {
   missed_dot_is_dark(puzzle, Disc.around(corner.center), corner.lit_by, puzzle.tempting)
 }
 
-// Rules 5 and 9: for any lamps, the pieces that a page paints dark are dark, and the rest of the
-// floor is lit.
+// Rule 5: for any lamps, the pieces that a page paints dark are dark, and the rest of the floor is
+// lit.
 pub proof fn dark_pieces_are_the_dark_floor(puzzle: Puzzle, chosen: Lamps, point: ExactPoint) {
   require audit.is_sound(puzzle)
   claim if any piece in puzzle.division.dark_pieces(chosen) { piece.shape.holds(point) } {
@@ -149,7 +149,7 @@ pub proof fn dark_pieces_are_the_dark_floor(puzzle: Puzzle, chosen: Lamps, point
   }
 }
 
-// Rules 8 and 9: whatever the mark says about a pupil's light is true of the floor.
+// Rules 2 and 5: whatever the mark says about a pupil's light is true of the floor.
 pub proof fn marks_are_true(puzzle: Puzzle, chosen: Lamps) {
   require audit.is_sound(puzzle)
   claim match marking.mark(puzzle, chosen) {
