@@ -8,6 +8,8 @@ fn with_tool(scene: fn()) {
 
 fn saved(path: Str) -> Text { read_file(path) else panic("{path} wasn't saved") }
 
+// ---- Setting a puzzle ----
+
 test "saves a sheet and a key, and prints the answer" with scenarios {
   with_tool(() => {
     expect run_command("--seed 1 --out class/monday") == CommandResult {
@@ -26,58 +28,6 @@ test "saves a sheet and a key, and prints the answer" with scenarios {
   })
 }
 
-test "with no seed, it picks one and says which, so that the shop can be made again"
-    with scenarios {
-  with_tool(() => {
-    first = run_command("-l 3")
-    seed = first.stdout.split('-').get(1) else panic("no file was named")
-    expect seed.to_int() is some(number) and 0 <= number < 1_000_000
-    expect run_command("-l 3 -s {seed} -o again") == first
-    name = "shop-{seed}-3-lamps-puzzle.svg"
-    expect saved("again/{name}") == saved(name)
-  })
-}
-
-test "a wrong option is refused with 2, and says why" with scenarios {
-  with_tool(() => {
-    (arguments, reason) = each(
-      ("--lamps 2", "has to be 3, 4 or 5"),
-      ("--lamps 6", "has to be 3, 4 or 5"),
-      ("--seed -1", "can't be negative"),
-      ("--seed soon", "--seed"),
-    )
-
-    outcome = run_command(arguments)
-    expect outcome.exit_code == 2 and outcome.stdout == "" and outcome.stderr.contains(reason)
-  })
-}
-
-test "a folder that can't be made is reported with 1" with scenarios {
-  with_tool(() => {
-    outcome = run_command("-s 1 -l 3 -o taken")
-    expect outcome.exit_code == 1 and outcome.stdout == "" and outcome.stderr.contains("taken")
-  })
-}
-
-test "pages of the same name are replaced" with scenarios {
-  with_tool(() => {
-    names = ["shop-1-3-lamps-puzzle.svg", "shop-1-3-lamps-key.svg"]
-    for name in names { write_file(name, "last week's") }
-    expect run_command("-s 1 -l 3").exit_code == 0
-    for name in names { expect saved(name).starts_with("<svg") }
-  })
-}
-
-test "a page that can't be saved is reported with 1, and no answer is printed" with scenarios {
-  with_tool(() => {
-    name = each("shop-1-3-lamps-puzzle.svg", "shop-1-3-lamps-key.svg")
-    write_file("{name}/in-the-way", "")
-    outcome = run_command("-s 1 -l 3")
-    expect outcome.exit_code == 1 and outcome.stderr.contains(name)
-    expect not outcome.stdout.contains(name) and not outcome.stdout.contains("answer")
-  })
-}
-
 test "with no number of lamps, the answer has 4" with scenarios {
   with_tool(() => {
     expect run_command("--seed 7") == CommandResult {
@@ -90,6 +40,83 @@ test "with no number of lamps, the answer has 4" with scenarios {
     }
   })
 }
+
+test "with no seed, it picks one and says which, so that the shop can be made again"
+    with scenarios {
+  with_tool(() => {
+    first = run_command("-l 3")
+    seed = first.stdout.split('-').get(1) else panic("no file was named")
+    expect seed.to_int() is some(number) and 0 <= number < 1_000_000
+    expect run_command("-l 3 -s {seed} -o again") == first
+    name = "shop-{seed}-3-lamps-puzzle.svg"
+    expect saved("again/{name}") == saved(name)
+  })
+}
+
+test "pages of the same name are replaced" with scenarios {
+  with_tool(() => {
+    names = ["shop-1-3-lamps-puzzle.svg", "shop-1-3-lamps-key.svg"]
+    for name in names { write_file(name, "last week's") }
+    expect run_command("-s 1 -l 3").exit_code == 0
+    for name in names { expect saved(name).starts_with("<svg") }
+  })
+}
+
+// ---- The hint ----
+
+test "--hint also saves an easier sheet, and says what it crosses out" with scenarios {
+  with_tool(() => {
+    (arguments, folder, seed, count, answer, crossed) = each(
+      ("--seed 1 --lamps 4 --hint", "", 1, 4, "A, D, H and I", "B, C, E, G, J and L"),
+      ("--hint --seed 7", "", 7, 4, "B, F, G and L", "D, E, H, I, J and K"),
+      (
+        "--seed 7 --lamps 5 --hint --out monday",
+        "monday/",
+        7,
+        5,
+        "A, B, F, G and J",
+        "C, D, E, H and I",
+      ),
+      ("--seed 2 --lamps 3 --hint", "", 2, 3, "A, H and L", "B, C, D, I, J and K"),
+      ("--seed 37 --lamps 3 --hint", "", 37, 3, "B, D and J", "E"),
+    )
+
+    name = "shop-{seed}-{count}-lamps"
+    expect run_command(arguments) == CommandResult {
+      stdout: """
+        Saved {name}-puzzle.svg
+        Saved {name}-key.svg
+        Saved {name}-hint.svg
+        Shop {seed}, {count} lamps: the answer is {answer}.
+        The hint crosses out {crossed}.
+
+        """,
+    }
+
+    expect saved("{folder}{name}-hint.svg").contains("You won't need the crossed-out sockets.")
+  })
+}
+
+test "the sheet and the key are the same without --hint, and no hint is saved" with scenarios {
+  with_tool(() => {
+    expect run_command("-s 1 -l 3 -o plain").exit_code == 0
+    expect run_command("-s 1 -l 3 -o easy --hint").exit_code == 0
+    for page in ["puzzle", "key"] {
+      expect saved("easy/shop-1-3-lamps-{page}.svg") == saved("plain/shop-1-3-lamps-{page}.svg")
+    }
+
+    expect read_file("plain/shop-1-3-lamps-hint.svg") is none
+  })
+}
+
+test "--hint takes no value, so it may be given twice" with scenarios {
+  with_tool(() => {
+    twice = run_command("-s 1 -l 3 --hint --hint")
+    expect twice.exit_code == 0 and twice == run_command("-s 1 -l 3 --hint")
+  })
+}
+
+// ---- Marking a class ----
 
 test "marks a class, in the file's order" with scenarios {
   with_tool(() => {
@@ -131,37 +158,6 @@ test "marks a class, in the file's order" with scenarios {
         Spot 8, lit by AEFJKL: missed by 2
         Spot 1, lit by D: missed by 1
         Spot 2, lit by AB: missed by 1
-
-        """,
-    }
-  })
-}
-
-test "reads a class file as a teacher might type it" with scenarios {
-  with_tool(() => {
-    write_file(
-      "7b/answers.txt",
-      "\r\n  Zoë O'Neil :  l, h and b \r\n\r\nJo & <Al>:e f l L\r\nSam: B,E,L\r\n   \r\nSam: ahl\r\nKit: , \r\nLee: DIL",
-    )
-    expect run_command("--seed 7 --lamps 3 --mark 7b/answers.txt --out monday") == CommandResult {
-      stdout: """
-        Saved shop-7-3-lamps-spots.svg
-        Saved shop-7-3-lamps-pupil-2.svg
-        Saved shop-7-3-lamps-pupil-3.svg
-        Saved shop-7-3-lamps-pupil-4.svg
-        Saved shop-7-3-lamps-pupil-6.svg
-        Zoë O'Neil: BHL is right
-        Jo & <Al>: EFL lights 99.46%, misses 3
-        Sam: BEL lights 99.36%, misses 3
-        Sam: AHL lights 99.18%, misses 2 and 8
-        Kit: no answer
-        Lee: DIL lights 99.01%, misses 7 and 9
-        Shop 7, 3 lamps: 1 of 6 right.
-        Spot 3, lit by HIJ: missed by 2
-        Spot 2, lit by BFI: missed by 1
-        Spot 7, lit by ABCFJ: missed by 1
-        Spot 8, lit by BCDEF: missed by 1
-        Spot 9, lit by BEFGHJ: missed by 1
 
         """,
     }
@@ -211,6 +207,37 @@ test "marks answers with too few lamps and too many" with scenarios {
   })
 }
 
+test "reads a class file as a teacher might type it" with scenarios {
+  with_tool(() => {
+    write_file(
+      "7b/answers.txt",
+      "\r\n  Zoë O'Neil :  l, h and b \r\n\r\nJo & <Al>:e f l L\r\nSam: B,E,L\r\n   \r\nSam: ahl\r\nKit: , \r\nLee: DIL",
+    )
+    expect run_command("--seed 7 --lamps 3 --mark 7b/answers.txt --out monday") == CommandResult {
+      stdout: """
+        Saved shop-7-3-lamps-spots.svg
+        Saved shop-7-3-lamps-pupil-2.svg
+        Saved shop-7-3-lamps-pupil-3.svg
+        Saved shop-7-3-lamps-pupil-4.svg
+        Saved shop-7-3-lamps-pupil-6.svg
+        Zoë O'Neil: BHL is right
+        Jo & <Al>: EFL lights 99.46%, misses 3
+        Sam: BEL lights 99.36%, misses 3
+        Sam: AHL lights 99.18%, misses 2 and 8
+        Kit: no answer
+        Lee: DIL lights 99.01%, misses 7 and 9
+        Shop 7, 3 lamps: 1 of 6 right.
+        Spot 3, lit by HIJ: missed by 2
+        Spot 2, lit by BFI: missed by 1
+        Spot 7, lit by ABCFJ: missed by 1
+        Spot 8, lit by BCDEF: missed by 1
+        Spot 9, lit by BEFGHJ: missed by 1
+
+        """,
+    }
+  })
+}
+
 test "an empty file is a class of none" with scenarios {
   with_tool(() => {
     write_file("class.txt", "")
@@ -224,28 +251,59 @@ test "an empty file is a class of none" with scenarios {
   })
 }
 
-test "marking is refused before anything is printed or saved, and says what's wrong"
-    with scenarios {
+test "a note isn't marked or counted, but a name may begin with #" with scenarios {
   with_tool(() => {
-    (arguments, exit_code, reason) = each(
-      ("--seed 1 --lamps 4 --mark bad.txt", 2, "line 3:"),
-      ("--seed 1 --mark class.txt", 2, "needs --lamps"),
-      ("--lamps 4 --mark class.txt", 2, "needs --seed"),
-      ("--mark class.txt", 2, "needs --seed and --lamps"),
-      ("--seed 1 --lamps 4 --mark missing.txt", 1, "missing.txt"),
-      ("--seed 1 --lamps 4 --mark latin-1.txt", 1, "latin-1.txt"),
-      ("--seed 1 --lamps 4 --mark folder", 1, "folder"),
+    write_file(
+      "class.txt",
+      "# Teacher: Ida\n#\nAna: ADHI\n  # Dee: ill\n#\tFay: absent\n#3: ADIJ\nEd: ill\n",
     )
+    expect run_command("--seed 1 --lamps 4 --mark class.txt") == CommandResult {
+      stdout: """
+        Saved shop-1-4-lamps-spots.svg
+        Saved shop-1-4-lamps-pupil-2.svg
+        Saved shop-1-4-lamps-pupil-3.svg
+        Ana: ADHI is right
+        #3: ADIJ lights 99.13%, misses 3 and 5
+        Ed: IL lights 80.76%, misses 1, 2, 3, 5 and 7
+        Shop 1, 4 lamps: 1 of 3 right.
+        Spot 3, lit by CH: missed by 2
+        Spot 5, lit by EFH: missed by 2
+        Spot 1, lit by D: missed by 1
+        Spot 2, lit by AB: missed by 1
+        Spot 7, lit by FHJK: missed by 1
 
-    write_file("class.txt", "Ana: ADHI\n")
-    write_file("bad.txt", "Ana: ADHI\n\nBen: ADHM\nCy ADHI\n")
-    write_file("latin-1.txt", concat(["Zo", [u8(0xeb)], ": ADHI"]))
-    write_file("folder/class.txt", "")
-    outcome = run_command(arguments)
-    expect outcome.exit_code == exit_code and outcome.stdout == ""
-    expect outcome.stderr.contains(reason) and read_file("shop-1-4-lamps-spots.svg") is none
+        """,
+    }
   })
 }
+
+test "class files that each begin with a byte-order mark may be joined" with scenarios {
+  with_tool(() => {
+    write_file(
+      "class.txt",
+      "\u{feff}Ana: ADHI\r\n\u{feff}\r\nBen: ADIJ\r\n\u{feff}Cy: BDHI\r\n\u{feff}# Class 7c\r\n",
+    )
+    expect run_command("--seed 1 --lamps 4 --mark class.txt") == CommandResult {
+      stdout: """
+        Saved shop-1-4-lamps-spots.svg
+        Saved shop-1-4-lamps-pupil-2.svg
+        Saved shop-1-4-lamps-pupil-3.svg
+        Ana: ADHI is right
+        Ben: ADIJ lights 99.13%, misses 3 and 5
+        Cy: BDHI lights 99.72%, misses 8
+        Shop 1, 4 lamps: 1 of 3 right.
+        Spot 3, lit by CH: missed by 1
+        Spot 5, lit by EFH: missed by 1
+        Spot 8, lit by AEFJKL: missed by 1
+
+        """,
+    }
+
+    expect saved("shop-1-4-lamps-pupil-3.svg").contains(">Cy</text>")
+  })
+}
+
+// ---- Marking again in the same folder ----
 
 test "marking saves no sheet or key, and leaves an earlier marking's other pages" with scenarios {
   with_tool(() => {
@@ -258,90 +316,6 @@ test "marking saves no sheet or key, and leaves an earlier marking's other pages
     expect saved("shop-1-4-lamps-pupil-1.svg") == "last week's"
     expect saved("shop-1-4-lamps-pupil-2.svg").contains(">Ben</text>")
     for page in ["puzzle", "key"] { expect read_file("shop-1-4-lamps-{page}.svg") is none }
-  })
-}
-
-test "a pupil's page that can't be saved is reported with 1, and no marks are printed"
-    with scenarios {
-  with_tool(() => {
-    write_file("class.txt", "Ben: ADIJ")
-    write_file("shop-1-4-lamps-pupil-1.svg/in-the-way", "")
-    outcome = run_command("-s 1 -l 4 --mark class.txt")
-    expect outcome.exit_code == 1 and outcome.stderr.contains("pupil-1.svg")
-    expect outcome.stdout == "Saved shop-1-4-lamps-spots.svg\n"
-  })
-}
-
-test "--hint also saves an easier sheet, and says what it crosses out" with scenarios {
-  with_tool(() => {
-    (arguments, folder, seed, count, answer, crossed) = each(
-      ("--seed 1 --lamps 4 --hint", "", 1, 4, "A, D, H and I", "B, C, E, G, J and L"),
-      ("--hint --seed 7", "", 7, 4, "B, F, G and L", "D, E, H, I, J and K"),
-      (
-        "--seed 7 --lamps 5 --hint --out monday",
-        "monday/",
-        7,
-        5,
-        "A, B, F, G and J",
-        "C, D, E, H and I",
-      ),
-      ("--seed 2 --lamps 3 --hint", "", 2, 3, "A, H and L", "B, C, D, I, J and K"),
-      ("--seed 37 --lamps 3 --hint", "", 37, 3, "B, D and J", "E"),
-    )
-
-    name = "shop-{seed}-{count}-lamps"
-    expect run_command(arguments) == CommandResult {
-      stdout: """
-        Saved {name}-puzzle.svg
-        Saved {name}-key.svg
-        Saved {name}-hint.svg
-        Shop {seed}, {count} lamps: the answer is {answer}.
-        The hint crosses out {crossed}.
-
-        """,
-    }
-
-    expect saved("{folder}{name}-hint.svg").contains("You won't need the crossed-out sockets.")
-  })
-}
-
-test "the sheet and the key are the same without --hint, and no hint is saved" with scenarios {
-  with_tool(() => {
-    expect run_command("-s 1 -l 3 -o plain").exit_code == 0
-    expect run_command("-s 1 -l 3 -o easy --hint").exit_code == 0
-    for page in ["puzzle", "key"] {
-      expect saved("easy/shop-1-3-lamps-{page}.svg") == saved("plain/shop-1-3-lamps-{page}.svg")
-    }
-
-    expect read_file("plain/shop-1-3-lamps-hint.svg") is none
-  })
-}
-
-test "a hint that can't be saved is reported with 1, and no answer is printed" with scenarios {
-  with_tool(() => {
-    write_file("shop-1-4-lamps-hint.svg/note.txt", "in the way\n")
-    outcome = run_command("--seed 1 --lamps 4 --hint")
-    expect outcome.exit_code == 1 and outcome.stderr.contains("shop-1-4-lamps-hint.svg")
-    expect outcome.stdout == "Saved shop-1-4-lamps-puzzle.svg\nSaved shop-1-4-lamps-key.svg\n"
-  })
-}
-
-test "--hint with --mark is refused with 2, whatever else is wrong, and saves nothing"
-    with scenarios {
-  with_tool(() => {
-    write_file("class.txt", "Ana: ADHI\n")
-    outcome = run_command(
-      each(
-        "--seed 1 --lamps 4 --hint --mark class.txt",
-        "--seed 1 --lamps 4 --mark missing.txt --hint",
-        "--hint --mark class.txt",
-      )
-    )
-
-    expect outcome.exit_code == 2 and outcome.stdout == "" and outcome.stderr.contains("--hint")
-    for page in ["puzzle", "key", "hint", "spots"] {
-      expect read_file("shop-1-4-lamps-{page}.svg") is none
-    }
   })
 }
 
@@ -433,6 +407,22 @@ test "if the folder can't be listed, the marks are printed with a warning" with 
   })
 }
 
+// ---- Refusals, before anything is saved ----
+
+test "a wrong option is refused with 2, and says why" with scenarios {
+  with_tool(() => {
+    (arguments, reason) = each(
+      ("--lamps 2", "has to be 3, 4 or 5"),
+      ("--lamps 6", "has to be 3, 4 or 5"),
+      ("--seed -1", "can't be negative"),
+      ("--seed soon", "--seed"),
+    )
+
+    outcome = run_command(arguments)
+    expect outcome.exit_code == 2 and outcome.stdout == "" and outcome.stderr.contains(reason)
+  })
+}
+
 test "an option that takes a value is refused with 2 if it's given twice, and saves nothing"
     with scenarios {
   with_tool(() => {
@@ -458,36 +448,45 @@ test "an option that takes a value is refused with 2 if it's given twice, and sa
   })
 }
 
-test "--hint takes no value, so it may be given twice" with scenarios {
+test "--hint with --mark is refused with 2, whatever else is wrong, and saves nothing"
+    with scenarios {
   with_tool(() => {
-    twice = run_command("-s 1 -l 3 --hint --hint")
-    expect twice.exit_code == 0 and twice == run_command("-s 1 -l 3 --hint")
+    write_file("class.txt", "Ana: ADHI\n")
+    outcome = run_command(
+      each(
+        "--seed 1 --lamps 4 --hint --mark class.txt",
+        "--seed 1 --lamps 4 --mark missing.txt --hint",
+        "--hint --mark class.txt",
+      )
+    )
+
+    expect outcome.exit_code == 2 and outcome.stdout == "" and outcome.stderr.contains("--hint")
+    for page in ["puzzle", "key", "hint", "spots"] {
+      expect read_file("shop-1-4-lamps-{page}.svg") is none
+    }
   })
 }
 
-test "a note isn't marked or counted, but a name may begin with #" with scenarios {
+test "marking is refused before anything is printed or saved, and says what's wrong"
+    with scenarios {
   with_tool(() => {
-    write_file(
-      "class.txt",
-      "# Teacher: Ida\n#\nAna: ADHI\n  # Dee: ill\n#\tFay: absent\n#3: ADIJ\nEd: ill\n",
+    (arguments, exit_code, reason) = each(
+      ("--seed 1 --lamps 4 --mark bad.txt", 2, "line 3:"),
+      ("--seed 1 --mark class.txt", 2, "needs --lamps"),
+      ("--lamps 4 --mark class.txt", 2, "needs --seed"),
+      ("--mark class.txt", 2, "needs --seed and --lamps"),
+      ("--seed 1 --lamps 4 --mark missing.txt", 1, "missing.txt"),
+      ("--seed 1 --lamps 4 --mark latin-1.txt", 1, "latin-1.txt"),
+      ("--seed 1 --lamps 4 --mark folder", 1, "folder"),
     )
-    expect run_command("--seed 1 --lamps 4 --mark class.txt") == CommandResult {
-      stdout: """
-        Saved shop-1-4-lamps-spots.svg
-        Saved shop-1-4-lamps-pupil-2.svg
-        Saved shop-1-4-lamps-pupil-3.svg
-        Ana: ADHI is right
-        #3: ADIJ lights 99.13%, misses 3 and 5
-        Ed: IL lights 80.76%, misses 1, 2, 3, 5 and 7
-        Shop 1, 4 lamps: 1 of 3 right.
-        Spot 3, lit by CH: missed by 2
-        Spot 5, lit by EFH: missed by 2
-        Spot 1, lit by D: missed by 1
-        Spot 2, lit by AB: missed by 1
-        Spot 7, lit by FHJK: missed by 1
 
-        """,
-    }
+    write_file("class.txt", "Ana: ADHI\n")
+    write_file("bad.txt", "Ana: ADHI\n\nBen: ADHM\nCy ADHI\n")
+    write_file("latin-1.txt", concat(["Zo", [u8(0xeb)], ": ADHI"]))
+    write_file("folder/class.txt", "")
+    outcome = run_command(arguments)
+    expect outcome.exit_code == exit_code and outcome.stdout == ""
+    expect outcome.stderr.contains(reason) and read_file("shop-1-4-lamps-spots.svg") is none
   })
 }
 
@@ -499,28 +498,41 @@ test "notes count in a line's number, and # without a space doesn't begin one" w
   })
 }
 
-test "class files that each begin with a byte-order mark may be joined" with scenarios {
+// ---- Folders and pages that can't be saved ----
+
+test "a folder that can't be made is reported with 1" with scenarios {
   with_tool(() => {
-    write_file(
-      "class.txt",
-      "\u{feff}Ana: ADHI\r\n\u{feff}\r\nBen: ADIJ\r\n\u{feff}Cy: BDHI\r\n\u{feff}# Class 7c\r\n",
-    )
-    expect run_command("--seed 1 --lamps 4 --mark class.txt") == CommandResult {
-      stdout: """
-        Saved shop-1-4-lamps-spots.svg
-        Saved shop-1-4-lamps-pupil-2.svg
-        Saved shop-1-4-lamps-pupil-3.svg
-        Ana: ADHI is right
-        Ben: ADIJ lights 99.13%, misses 3 and 5
-        Cy: BDHI lights 99.72%, misses 8
-        Shop 1, 4 lamps: 1 of 3 right.
-        Spot 3, lit by CH: missed by 1
-        Spot 5, lit by EFH: missed by 1
-        Spot 8, lit by AEFJKL: missed by 1
+    outcome = run_command("-s 1 -l 3 -o taken")
+    expect outcome.exit_code == 1 and outcome.stdout == "" and outcome.stderr.contains("taken")
+  })
+}
 
-        """,
-    }
+test "a page that can't be saved is reported with 1, and no answer is printed" with scenarios {
+  with_tool(() => {
+    name = each("shop-1-3-lamps-puzzle.svg", "shop-1-3-lamps-key.svg")
+    write_file("{name}/in-the-way", "")
+    outcome = run_command("-s 1 -l 3")
+    expect outcome.exit_code == 1 and outcome.stderr.contains(name)
+    expect not outcome.stdout.contains(name) and not outcome.stdout.contains("answer")
+  })
+}
 
-    expect saved("shop-1-4-lamps-pupil-3.svg").contains(">Cy</text>")
+test "a hint that can't be saved is reported with 1, and no answer is printed" with scenarios {
+  with_tool(() => {
+    write_file("shop-1-4-lamps-hint.svg/note.txt", "in the way\n")
+    outcome = run_command("--seed 1 --lamps 4 --hint")
+    expect outcome.exit_code == 1 and outcome.stderr.contains("shop-1-4-lamps-hint.svg")
+    expect outcome.stdout == "Saved shop-1-4-lamps-puzzle.svg\nSaved shop-1-4-lamps-key.svg\n"
+  })
+}
+
+test "a pupil's page that can't be saved is reported with 1, and no marks are printed"
+    with scenarios {
+  with_tool(() => {
+    write_file("class.txt", "Ben: ADIJ")
+    write_file("shop-1-4-lamps-pupil-1.svg/in-the-way", "")
+    outcome = run_command("-s 1 -l 4 --mark class.txt")
+    expect outcome.exit_code == 1 and outcome.stderr.contains("pupil-1.svg")
+    expect outcome.stdout == "Saved shop-1-4-lamps-spots.svg\n"
   })
 }
