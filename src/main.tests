@@ -79,6 +79,8 @@ test "--hint also saves an easier sheet, and says what it crosses out" with scen
       ),
       ("--seed 2 --lamps 3 --hint", "", 2, 3, "A, H and L", "B, C, D, I, J and K"),
       ("--seed 37 --lamps 3 --hint", "", 37, 3, "B, D and J", "E"),
+      ("-s 1 -l 3 --hint", "", 1, 3, "A, H and K", "C, D, E, F, G, I, J and L"),
+      ("--seed=294 --lamps=5 --hint --hint", "", 294, 5, "C, E, H, I and K", "nothing"),
     )
 
     name = "shop-{seed}-{count}-lamps"
@@ -93,7 +95,8 @@ test "--hint also saves an easier sheet, and says what it crosses out" with scen
         """,
     }
 
-    expect saved("{folder}{name}-hint.svg").contains("You won't need the crossed-out sockets.")
+    page = saved("{folder}{name}-hint.svg")
+    expect page.contains("You won't need the crossed-out sockets.") == (crossed != "nothing")
   })
 }
 
@@ -238,6 +241,26 @@ test "reads a class file as a teacher might type it" with scenarios {
   })
 }
 
+test "a control character in a name is replaced, but a tab isn't" with scenarios {
+  with_tool(() => {
+    write_file("class.txt", "\u{1b}[1AAna: ADHI\nBen\tO'Neil: B AND H\n")
+    expect run_command("--seed 1 --lamps 4 --mark class.txt") == CommandResult {
+      stdout: """
+        Saved shop-1-4-lamps-spots.svg
+        Saved shop-1-4-lamps-pupil-2.svg
+        �[1AAna: ADHI is right
+        Ben\tO'Neil: BH lights 90.47%, misses 1, 4, 6 and 8
+        Shop 1, 4 lamps: 1 of 2 right.
+        Spot 1, lit by D: missed by 1
+        Spot 4, lit by GI: missed by 1
+        Spot 6, lit by IKL: missed by 1
+        Spot 8, lit by AEFJKL: missed by 1
+
+        """,
+    }
+  })
+}
+
 test "an empty file is a class of none" with scenarios {
   with_tool(() => {
     write_file("class.txt", "")
@@ -271,6 +294,23 @@ test "a note isn't marked or counted, but a name may begin with #" with scenario
         Spot 1, lit by D: missed by 1
         Spot 2, lit by AB: missed by 1
         Spot 7, lit by FHJK: missed by 1
+
+        """,
+    }
+  })
+}
+
+test "a note runs to the next line feed, even over a pupil who was joined to it" with scenarios {
+  with_tool(() => {
+    write_file("class.txt", "Ana: ADHI\n# Dee: ill{each("", "\r")}Ben: ADIJ\nCy: BDHI\n")
+    expect run_command("--seed 1 --lamps 4 --mark class.txt") == CommandResult {
+      stdout: """
+        Saved shop-1-4-lamps-spots.svg
+        Saved shop-1-4-lamps-pupil-2.svg
+        Ana: ADHI is right
+        Cy: BDHI lights 99.72%, misses 8
+        Shop 1, 4 lamps: 1 of 2 right.
+        Spot 8, lit by AEFJKL: missed by 1
 
         """,
     }
@@ -386,6 +426,23 @@ test "only this puzzle's pupils' pages in the --out folder are out of date, in o
   })
 }
 
+test "after a class of none, every pupil's page is out of date, even a folder" with scenarios {
+  with_tool(() => {
+    write_file("class.txt", "# Class 7b\n")
+    write_file("monday/shop-1-4-lamps-pupil-1.svg", "old\n")
+    write_file("monday/shop-1-4-lamps-pupil-2.svg/note.txt", "a folder\n")
+    expect run_command("--seed 1 --lamps 4 --mark class.txt -o monday") == CommandResult {
+      stdout: """
+        Saved shop-1-4-lamps-spots.svg
+        Shop 1, 4 lamps: 0 of 0 right.
+        Out of date: shop-1-4-lamps-pupil-1.svg
+        Out of date: shop-1-4-lamps-pupil-2.svg
+
+        """,
+    }
+  })
+}
+
 test "a number that no pupil could have doesn't make a page" {
   number = each("", "0", "-1", "+1", "01", "1.svg", "9223372036854775808")
   expect pupil_number("shop", "shop-pupil-{number}.svg") is none
@@ -414,6 +471,7 @@ test "a wrong option is refused with 2, and says why" with scenarios {
     (arguments, reason) = each(
       ("--lamps 2", "has to be 3, 4 or 5"),
       ("--lamps 6", "has to be 3, 4 or 5"),
+      ("--seed 1 --lamps 6", "--lamps"),
       ("--seed -1", "can't be negative"),
       ("--seed soon", "--seed"),
     )
@@ -457,6 +515,7 @@ test "--hint with --mark is refused with 2, whatever else is wrong, and saves no
         "--seed 1 --lamps 4 --hint --mark class.txt",
         "--seed 1 --lamps 4 --mark missing.txt --hint",
         "--hint --mark class.txt",
+        "--hint --mark missing.txt",
       )
     )
 
@@ -529,10 +588,15 @@ test "a hint that can't be saved is reported with 1, and no answer is printed" w
 test "a pupil's page that can't be saved is reported with 1, and no marks are printed"
     with scenarios {
   with_tool(() => {
-    write_file("class.txt", "Ben: ADIJ")
-    write_file("shop-1-4-lamps-pupil-1.svg/in-the-way", "")
+    (class, name) = each(
+      ("Ben: ADIJ", "shop-1-4-lamps-pupil-1.svg"),
+      ("Ana: ADHI\nBen: ADIJ\n", "shop-1-4-lamps-pupil-2.svg"),
+    )
+
+    write_file("class.txt", class)
+    write_file("{name}/in-the-way", "")
     outcome = run_command("-s 1 -l 4 --mark class.txt")
-    expect outcome.exit_code == 1 and outcome.stderr.contains("pupil-1.svg")
+    expect outcome.exit_code == 1 and outcome.stderr.contains(name)
     expect outcome.stdout == "Saved shop-1-4-lamps-spots.svg\n"
   })
 }
