@@ -1,16 +1,9 @@
 import ./light { Reach }
-import ./samples { at }
-
-// A small grid, so that lamps are often in line with corners and walls.
-type Small = Int where 1 <= it <= 11
-
-fn furnished(letters: Str) -> Puzzle {
-  Puzzle.of(Division.of(samples.furnished(), samples.furnished_sockets(letters)))
-}
+import ./samples { Small, at }
 
 test "a real puzzle passes, unless it lacks a socket" {
-  expect fault_in(furnished("ABCDEFGHIJKL")) is none
-  expect fault_in(furnished("ABCDEFGHIJK")) == :missing_socket
+  expect fault_in(samples.furnished_puzzle()) is none
+  expect fault_in(samples.furnished_puzzle("ABCDEFGHIJK")) == :missing_socket
 }
 
 test "the marks on a divided floor pass, and any one that's changed doesn't" (x: Small, y: Small) {
@@ -50,7 +43,7 @@ test "a dot passes only in a room where it fits and is dark" {
 
 test "every dot that the search finds passes" (places: [(Small, Small); 4], chosen: Lamps) {
   shop = samples.awkward()
-  sockets = places.map(((x, y)) => at(x, y)).filter(socket => shop.is_open_floor(socket))
+  sockets = samples.sockets_in(shop, places)
   division = Division.of(shop, sockets)
   dot = dots.find_dark_dot(division, chosen) else return
   expect are_true_dots([dot], division)

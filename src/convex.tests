@@ -1,7 +1,8 @@
+import ./samples { at }
+
 // A small grid, so that cuts often run through corners and along edges.
 type Small = Int where -1 <= it <= 7
 
-fn at(x: Int, y: Int) -> Point { Point { x, y } }
 fn square() -> Convex { Convex.rectangle(at(0, 0), at(6, 6)) }
 
 fn areas_after_cut(from: Point, to: Point) -> List<F64> {

@@ -1,7 +1,5 @@
 import ./geometry { Point }
-import ./samples { at }
-
-type Small = Int where 1 <= it <= 11
+import ./samples { Small, at }
 
 // The lines with a lamp in every socket, as a page draws them: y runs down from 26.
 fn lines_around_island(sockets: [Point]) -> Text {
@@ -24,6 +22,6 @@ test "a percentage that's exact isn't rounded down, however finely the floor is 
 ) {
   // From (6, 2), the shelf hides 64 of the 128 squares.
   shop = samples.island()
-  others = places.map(((x, y)) => at(x, y)).filter(socket => shop.is_open_floor(socket))
+  others = samples.sockets_in(shop, places)
   expect percent_lit(Division.of(shop, [at(6, 2)] + others), 1) == "50.00%"
 }

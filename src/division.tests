@@ -1,7 +1,5 @@
 import ./model
-import ./samples { at }
-
-type Small = Int where 1 <= it <= 11
+import ./samples { Small, at }
 
 fn divided(shop: Shop, sockets: [Point]) -> List<Piece> { Division.of(shop, sockets).pieces }
 
@@ -26,7 +24,7 @@ test "the pieces tile the floor, and each is lit by the sockets that a ruler say
   places: [(Small, Small); 12],
 ) {
   shop = samples.awkward()
-  sockets = places.map(((x, y)) => at(x, y)).filter(socket => shop.is_open_floor(socket))
+  sockets = samples.sockets_in(shop, places)
   pieces = divided(shop, sockets)
   expect (pieces.sum(piece => piece.shape.area()) - 112.0).abs() < 1e-9
   for probe in model.probes(12, 12, 2) {

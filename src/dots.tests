@@ -1,8 +1,6 @@
 import ./geometry { Point }
 import ./model
-import ./samples { at }
-
-type Small = Int where 1 <= it <= 11
+import ./samples { Small, at }
 
 fn in_elbow(sockets: [Point]) -> Division { Division.of(samples.elbow(), sockets) }
 
@@ -45,7 +43,7 @@ test "a ruler agrees that a dark dot is on the floor, and dark all over" (
   chosen: Lamps,
 ) {
   shop = samples.awkward()
-  sockets = places.map(((x, y)) => at(x, y)).filter(socket => shop.is_open_floor(socket))
+  sockets = samples.sockets_in(shop, places)
   dot = find_dark_dot(Division.of(shop, sockets), chosen) else return
   floor = shop.floor()
   for probe in model.probes_in_disc(dot.center, 0.25) {

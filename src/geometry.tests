@@ -1,6 +1,6 @@
-type Small = Int where -30 <= it <= 30
+import ./samples { at }
 
-fn at(x: Int, y: Int) -> Point { Point { x, y } }
+type Small = Int where -30 <= it <= 30
 
 expect Line.through(at(0, 0), at(4, 0)).side(at(9, 1).exact()) > 0
 expect Line.through(at(0, 0), at(4, 0)).side(at(9, -1).exact()) < 0

@@ -1,13 +1,12 @@
-import ./division { Division }
 import ./maker
-import ./samples { at }
+import ./samples
 
 fn spots_of(puzzle: Puzzle) -> Text {
   puzzle.spots.map(spot => lamps.letters(spot.lit_by)).join(" ")
 }
 
 test "a socket is outclassed by one that lights its spots and more, or if it lights no spot" {
-  puzzle = Puzzle.of(Division.of(samples.elbow(), [at(2, 11), at(3, 3), at(7, 1)]))
+  puzzle = samples.elbow_puzzle()
   expect spots_of(puzzle) == "AB BC"
   expect lamps.letters(outclassed(puzzle.spots)) == "ACDEFGHIJKL"
 }
@@ -19,7 +18,7 @@ test "two sockets that light just the same spots don't outclass each other" {
 }
 
 test "every outclassed socket is crossed out, if that leaves a choice" {
-  puzzle = Puzzle.of(Division.of(samples.furnished(), samples.furnished_sockets()))
+  puzzle = samples.furnished_puzzle()
   expect lamps.letters(crossed_out(puzzle)) == "BCEGJL"
 }
 

@@ -1,10 +1,6 @@
-import ./division { Division }
-import ./samples { at }
+import ./samples
 
-// B lights it all, and C leaves 3.6 of the 108 squares dark.
-fn elbow_key() -> Text {
-  draw(Puzzle.of(Division.of(samples.elbow(), [at(2, 11), at(3, 3), at(7, 1)])), "caption").xml()
-}
+fn elbow_key() -> Text { draw(samples.elbow_puzzle(), "caption").xml() }
 
 test "the key names the answer and the tempting mistake, and says how much that lights" {
   expect elbow_key().contains("The answer: B<")

@@ -56,7 +56,7 @@ test "a puzzle is worth setting with five near misses and two lamps that take th
   (letters, giveaway_count, near_miss_count, is_worth_it) =
     each(("ABDEGHIL", 2, 5, true), ("ABDGHIL", 2, 4, false), ("ADFGHIJKL", 3, 7, false))
 
-  puzzle = Puzzle.of(Division.of(samples.furnished(), samples.furnished_sockets(letters)))
+  puzzle = samples.furnished_puzzle(letters)
   expect puzzle.lamp_count() == 4
   expect giveaways(puzzle) == giveaway_count and near_misses(puzzle) == near_miss_count
   expect is_worth_setting(puzzle) == is_worth_it

@@ -1,13 +1,9 @@
 import ./cover
-import ./division { Division }
-import ./samples { at }
+import ./samples
 
-// The answer is B. Spot 1 is up the elbow's arm, and lit by AB. Spot 2 is along it, and lit by BC.
-fn elbow() -> Puzzle {
-  Puzzle.of(Division.of(samples.elbow(), [at(2, 11), at(3, 3), at(7, 1)]))
+fn report_on(class: Str) -> Text {
+  report(samples.elbow_puzzle(), class_list.parse(class), "Elbow").join("\n")
 }
-
-fn report_on(class: Str) -> Text { report(elbow(), class_list.parse(class), "Elbow").join("\n") }
 
 test "each kind of answer has its own words, and no answer misses no spot" {
   expect report_on("Ana: B\nBen: C\nCy: CA\nDee:") == """
@@ -33,7 +29,7 @@ test "a name can't send commands to the terminal" {
 }
 
 test "every answer to a full puzzle gets the mark that its light earns" {
-  puzzle = Puzzle.of(Division.of(samples.furnished(), samples.furnished_sockets()))
+  puzzle = samples.furnished_puzzle()
   for chosen in 0..lamps.set_count {
     lights_all = cover.lights_all(puzzle.division.pieces, chosen)
     expect match mark(puzzle, chosen) {

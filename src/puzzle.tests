@@ -4,7 +4,7 @@ import ./samples { at }
 fn in_elbow(sockets: [Point]) -> Puzzle { Puzzle.of(Division.of(samples.elbow(), sockets)) }
 
 test "the socket in the bend of an elbow is the answer, and the nearest to it is tempting" {
-  puzzle = in_elbow([at(2, 11), at(3, 3), at(7, 1)])
+  puzzle = samples.elbow_puzzle()
   expect lamps.names(puzzle.answer) == "B" and lamps.names(puzzle.tempting) == "C"
   expect puzzle.dark_corner.center.y > 6.0
 }
@@ -21,7 +21,7 @@ test "a room where a wrong answer misses only a sliver is rejected" {
 }
 
 test "each scarce set has one spot, with the fewest sockets first and then alphabetically" {
-  puzzle = Puzzle.of(Division.of(samples.furnished(), samples.furnished_sockets()))
+  puzzle = samples.furnished_puzzle()
   lightings = Set.of(puzzle.division.pieces.map(piece => piece.lit_by)).keys()
   scarce = lightings.filter(set => lightings.count(other => other & set == other) == 1)
   expect puzzle.spots.map(spot => lamps.letters(spot.lit_by))

@@ -1,5 +1,7 @@
-// Small shops, drawn by hand, that several modules' tests share.
+// The shops and puzzles that several modules' tests share.
+import ./division { Division }
 import ./geometry { Point }
+import ./puzzle { Puzzle }
 import ./shop { Shop }
 
 pub fn at(x: Int, y: Int) -> Point { Point { x, y } }
@@ -13,6 +15,15 @@ pub fn shop_of(take outline: List<Point>, take shelves: List<List<Point>> = []) 
   Shop.of(outline, shelves) else panic("the sample isn't a valid shop")
 }
 
+// A coordinate inside the shops that are 12 squares wide. There are so few that drawn sockets are
+// often in line with corners and walls.
+pub type Small = Int where 1 <= it <= 11
+
+// A socket at each of these places that's on open floor.
+pub fn sockets_in(shop: Shop, places: [(Small, Small)]) -> List<Point> {
+  places.map(((x, y)) => at(x, y)).filter(socket => shop.is_open_floor(socket))
+}
+
 // A square of 12, with a square shelf of 4 in the middle.
 pub fn island() -> Shop { shop_of(box(0, 0, 12, 12), [box(4, 4, 8, 8)]) }
 
@@ -20,6 +31,12 @@ pub fn island() -> Shop { shop_of(box(0, 0, 12, 12), [box(4, 4, 8, 8)]) }
 pub fn elbow() -> Shop {
   shop_of(ring([(0, 0), (12, 0), (12, 6), (6, 6), (6, 12), (0, 12)]))
 }
+
+pub fn elbow_sockets() -> List<Point> { [at(2, 11), at(3, 3), at(7, 1)] }
+
+// The answer is B, and the tempting C leaves 3.6 of the 108 squares dark. Spot 1 is up the elbow's
+// arm, and lit by AB. Spot 2 is along it, and lit by BC.
+pub fn elbow_puzzle() -> Puzzle { Puzzle.of(Division.of(elbow(), elbow_sockets())) }
 
 // Slanted walls, alcoves and shelves, with many corners in line with each other.
 pub fn awkward() -> Shop {
@@ -60,4 +77,8 @@ pub fn furnished_sockets(letters: Str = "ABCDEFGHIJKL") -> List<Point> {
   west = ring([(5, 15), (7, 10), (9, 21), (11, 13), (12, 17), (16, 16)])
   east = ring([(16, 7), (17, 21), (21, 4), (23, 16), (24, 11), (28, 10)])
   letters.bytes.map(letter => (west + east)[letter - 'A'])
+}
+
+pub fn furnished_puzzle(letters: Str = "ABCDEFGHIJKL") -> Puzzle {
+  Puzzle.of(Division.of(furnished(), furnished_sockets(letters)))
 }
