@@ -4,6 +4,7 @@ import markup
 import ./division { Piece }
 import ./geometry { Point, Position, Segment }
 import ./lamps { Socket }
+import ./puzzle_id { PuzzleId }
 import ./shop { Shop }
 
 pub const ink = "#26222e"
@@ -16,17 +17,15 @@ pub const lamplight = "#fff0b8"
 const wall_color = "#85808f"
 const shelf_color = "#b07d4f"
 
-pub fn caption(seed: Int, lamp_count: Int) -> Text { "Shop {seed}, {lamp_count} lamps" }
-
 // The page fits on both A4 and US Letter, with margins of 10 mm.
-pub fn page(title: Str, caption: Str, body: Html) -> Html {
+pub fn page(title: Str, id: PuzzleId, body: Html) -> Html {
   """
     <svg xmlns="http://www.w3.org/2000/svg" width="190mm" height="256mm" viewBox="0 0 190 256" font-family="Helvetica, Arial, sans-serif" fill="{ink}">
     <title>{title}</title>
     <rect width="190" height="256" fill="white"/>
     <text x="4" y="11" font-family="Georgia, serif" font-size="8.5" font-weight="bold">{title}</text>
     {body}
-    <text x="4" y="254" font-size="2.8" fill="{faint_ink}">{caption}</text>
+    <text x="4" y="254" font-size="2.8" fill="{faint_ink}">{id.caption()}</text>
     </svg>
 
     """

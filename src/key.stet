@@ -6,6 +6,7 @@ import ./labels { Circle }
 import ./lamps { Socket }
 import ./overlay
 import ./puzzle { Puzzle }
+import ./puzzle_id { PuzzleId }
 
 const lamp_colors: List<Text> = [lamp_color, "#1f8fdd", "#e5487f", "#22a565", "#8d5be0"]
 const shade = "#3c3757"
@@ -103,7 +104,7 @@ fn thumbnail(puzzle: Puzzle, socket: Socket) -> Html {
     """
 }
 
-pub fn draw(puzzle: Puzzle, caption: Str) -> Html {
+pub fn draw(puzzle: Puzzle, id: PuzzleId) -> Html {
   thumbnails = List.filled_by(puzzle.division.reaches.size, socket => thumbnail(puzzle, socket))
   body: Html = """
     {answer_panel(puzzle)}
@@ -113,5 +114,5 @@ pub fn draw(puzzle: Puzzle, caption: Str) -> Html {
     {thumbnails}
     """
 
-  drawing.page("Light the Whole Shop: Key", caption, body)
+  drawing.page("Light the Whole Shop: Key", id, body)
 }

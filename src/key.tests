@@ -1,6 +1,6 @@
 import ./samples
 
-fn elbow_key() -> Text { draw(samples.elbow_puzzle(), "caption").xml() }
+fn elbow_key() -> Text { draw(samples.elbow_puzzle(), samples.id).xml() }
 
 test "the key names the answer and the tempting mistake, and says how much that lights" {
   expect elbow_key().contains("The answer: B<")

@@ -4,12 +4,12 @@ import io
 import markup
 import ./audit
 import ./class_list
-import ./drawing
 import ./hint
 import ./key
 import ./lamps { Lamps }
-import ./maker { LampCount }
+import ./maker
 import ./marking
+import ./puzzle_id { LampCount, PuzzleId, Seed }
 import ./retry
 import ./sheet
 import ./spot_map
@@ -22,8 +22,6 @@ data Options {
   hint: Bool,  // also save an easier sheet, with the hopeless sockets crossed out
   mark: cli.File?,  // mark the answers in this file, such as "Ana: ADHI" (needs --seed and --lamps)
 }
-
-type Seed = Int where it >= 0, "can't be negative"
 
 Options is cli.Cli {
   seed as "-s --seed N",
@@ -43,7 +41,7 @@ fn make_folder(out: cli.File?) -> Path {
   folder
 }
 
-fn file_stem(seed: Int, lamp_count: Int) -> Text { "shop-{seed}-{lamp_count}-lamps" }
+fn file_stem(id: PuzzleId) -> Text { "shop-{id.seed}-{id.lamp_count}-lamps" }
 
 fn pupil_file(stem: Str, number: Int) -> Text { "{stem}-pupil-{number}.svg" }
 
@@ -77,15 +75,15 @@ fn run(options: Options) {
   claim maker.make.calls.size <= 1
   claim before key.draw(drawn, _) { audit.is_sound(drawn) }
   claim before key.draw(drawn, _) { last maker.make returned made and identical(drawn, made) }
-  claim before sheet.draw(plan, sockets, lamp_count, seed) {
-    last maker.make(seed, lamp_count) returned made
+  claim before sheet.draw(plan, sockets, id) {
+    last maker.make(id.seed, id.lamp_count) returned made
       and identical(plan, made.division.shop)
       and sockets == made.division.reaches.map(reach => reach.lamp)
   }
 
   // So does the hint, with the sockets to cross out. The ordinary sheet is drawn with none.
-  claim before sheet.draw_with_hint(plan, sockets, crossed, lamp_count, seed) {
-    last maker.make(seed, lamp_count) returned made
+  claim before sheet.draw_with_hint(plan, sockets, crossed, id) {
+    last maker.make(id.seed, id.lamp_count) returned made
       and identical(plan, made.division.shop)
       and sockets == made.division.reaches.map(reach => reach.lamp)
       and (crossed == 0 or crossed == hint.crossed_out(made))
@@ -99,24 +97,26 @@ fn run(options: Options) {
   }
 
   folder = make_folder(options.out)
-  seed = options.seed else Random.below(fresh_seeds)
-  lamp_count = options.lamps else usual_lamp_count
-  puzzle = maker.make(seed, lamp_count)
-  caption = drawing.caption(seed, lamp_count)
-  name = file_stem(seed, lamp_count)
-  (plan, sockets) = (puzzle.division.shop, puzzle.division.sockets())
-  save(folder, "{name}-puzzle.svg", sheet.draw(plan, sockets, lamp_count, seed))
-  save(folder, "{name}-key.svg", key.draw(puzzle, caption))
-  crossed: Lamps? = if options.hint { hint.crossed_out(puzzle) } else { none }
-  if crossed is some(set) {
-    save(folder, "{name}-hint.svg", sheet.draw_with_hint(plan, sockets, set, lamp_count, seed))
+  id = PuzzleId {
+    seed: options.seed else Random.below(fresh_seeds),
+    lamp_count: options.lamps else usual_lamp_count,
   }
 
-  Console.print("{caption}: the answer is {lamps.names(puzzle.answer)}.")
+  puzzle = maker.make(id.seed, id.lamp_count)
+  name = file_stem(id)
+  (plan, sockets) = (puzzle.division.shop, puzzle.division.sockets())
+  save(folder, "{name}-puzzle.svg", sheet.draw(plan, sockets, id))
+  save(folder, "{name}-key.svg", key.draw(puzzle, id))
+  crossed: Lamps? = if options.hint { hint.crossed_out(puzzle) } else { none }
+  if crossed is some(set) {
+    save(folder, "{name}-hint.svg", sheet.draw_with_hint(plan, sockets, set, id))
+  }
+
+  Console.print("{id.caption()}: the answer is {lamps.names(puzzle.answer)}.")
   if crossed is some(set) { Console.print(hint.report(set)) }
 }
 
-fn mark_class(file: Path, seed: Seed, lamp_count: LampCount, out: cli.File?) {
+fn mark_class(file: Path, id: PuzzleId, out: cli.File?) {
   // Nothing is deleted, and the only file that's read is the class's.
   claim never uses files except [io.read_text, io.list_names, io.make_folders, io.save]
   claim before io.read_text(path, _) { path == file }
@@ -128,33 +128,32 @@ fn mark_class(file: Path, seed: Seed, lamp_count: LampCount, out: cli.File?) {
   // The class is marked against the audited puzzle that this seed makes.
   claim before marking.report(marked, _, _) {
     audit.is_sound(marked)
-      and last maker.make(seed, lamp_count) returned made
+      and last maker.make(id.seed, id.lamp_count) returned made
       and identical(marked, made)
   }
 
   // A pupil's page gets that puzzle's floor, and the spots that were missed with their own lamps.
-  claim before retry.draw(floor, pupil, missed, _, _) {
-    last maker.make(seed, lamp_count) returned made
+  claim before retry.draw(floor, pupil, missed, _) {
+    last maker.make(id.seed, id.lamp_count) returned made
       and identical(floor, made.division)
       and marking.are_misses(missed, made, pupil.chosen)
   }
 
   pupils = class_list.parse(io.read_text(file))
   folder = make_folder(out)
-  puzzle = maker.make(seed, lamp_count)
-  caption = drawing.caption(seed, lamp_count)
-  name = file_stem(seed, lamp_count)
+  puzzle = maker.make(id.seed, id.lamp_count)
+  name = file_stem(id)
   miss_counts = marking.miss_counts(puzzle, pupils)
-  save(folder, "{name}-spots.svg", spot_map.draw(puzzle, miss_counts, caption))
+  save(folder, "{name}-spots.svg", spot_map.draw(puzzle, miss_counts, id))
   var saved = Set<Int>()
   for index, pupil in pupils {
     :misses(missed) = marking.mark(puzzle, pupil.chosen) else continue
-    page = retry.draw(puzzle.division, pupil, missed, lamp_count, seed)
+    page = retry.draw(puzzle.division, pupil, missed, id)
     save(folder, pupil_file(name, index + 1), page)
     saved.add(index + 1)
   }
 
-  for line in marking.report(puzzle, pupils, caption) { Console.print(line) }
+  for line in marking.report(puzzle, pupils, id) { Console.print(line) }
   report_out_of_date(folder, name, saved)
 }
 
@@ -167,7 +166,7 @@ fn main() -> u8 {
       (none, _, _) => run(options)
       _ if options.hint => return refuse("--hint can't be used with --mark")
       (some(file), some(seed), some(lamp_count)) =>
-        mark_class(file.path(), seed, lamp_count, options.out)
+        mark_class(file.path(), PuzzleId { seed, lamp_count }, options.out)
       (_, none, none) => return refuse("--mark needs --seed and --lamps")
       (_, none, _) => return refuse("--mark needs --seed")
       (_, _, none) => return refuse("--mark needs --lamps")

@@ -6,11 +6,9 @@ import ./division { Division }
 import ./geometry { Point }
 import ./lamps { Socket }
 import ./puzzle { Puzzle }
+import ./puzzle_id { LampCount }
 import ./rooms
 import ./shop { Shop }
-
-// How many lamps the answer has.
-pub type LampCount = Int where 3 <= it <= 5, "has to be 3, 4 or 5"
 
 // A shop needs about this much in it to call for that many lamps.
 table furnishing(lamp_count: LampCount) -> (Int, Int) {

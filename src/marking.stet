@@ -5,6 +5,7 @@ import ./darkness
 import ./geometry { Position }
 import ./lamps { Lamps }
 import ./puzzle { Puzzle }
+import ./puzzle_id { PuzzleId }
 
 // A spot that an answer misses. It leaves out the spot's sockets, since the pupil gets to see it.
 pub data Miss { number: Int, center: Position }
@@ -93,10 +94,10 @@ fn pupil_line(puzzle: Puzzle, pupil: Pupil) -> Text {
 }
 
 // The lines to print: each pupil's mark, how many were right, and the spots that were missed.
-pub fn report(puzzle: Puzzle, pupils: [Pupil], caption: Str) -> List<Text> {
+pub fn report(puzzle: Puzzle, pupils: [Pupil], id: PuzzleId) -> List<Text> {
   var lines = pupils.map(pupil => pupil_line(puzzle, pupil))
   right = pupils.count(pupil => mark(puzzle, pupil.chosen) is :right)
-  lines.push("{caption}: {right} of {pupils.size} right.")
+  lines.push("{id.caption()}: {right} of {pupils.size} right.")
 
   counts = miss_counts(puzzle, pupils)
   for index in List.filled_by(counts.size, index => index).sorted_by(index => -counts[index]) {

@@ -2,7 +2,7 @@ import ./cover
 import ./samples
 
 fn report_on(class: Str) -> Text {
-  report(samples.elbow_puzzle(), class_list.parse(class), "Elbow").join("\n")
+  report(samples.elbow_puzzle(), class_list.parse(class), samples.id).join("\n")
 }
 
 test "each kind of answer has its own words, and no answer misses no spot" {
@@ -11,7 +11,7 @@ test "each kind of answer has its own words, and no answer misses no spot" {
     Ben: C lights 96.66%, misses 1
     Cy: AC lights it all, but with 2 lamps
     Dee: no answer
-    Elbow: 1 of 4 right.
+    Shop 7, 3 lamps: 1 of 4 right.
     Spot 1, lit by AB: missed by 1
     """
 }

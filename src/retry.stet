@@ -10,6 +10,7 @@ import ./labels { Circle }
 import ./lamps
 import ./marking { Miss }
 import ./overlay
+import ./puzzle_id { PuzzleId }
 import ./sheet
 
 const name_size = 6.5
@@ -30,7 +31,7 @@ fn name_line(name: Str) -> Html {
     """
 }
 
-pub fn draw(division: Division, pupil: Pupil, missed: [Miss], lamp_count: Int, seed: Int) -> Html {
+pub fn draw(division: Division, pupil: Pupil, missed: [Miss], id: PuzzleId) -> Html {
   rings = missed.map(miss => Circle { center: miss.center, radius: 0.85 })
   marks: Html = """
     {darkness.draw(division, pupil.chosen)}
@@ -47,9 +48,9 @@ pub fn draw(division: Division, pupil: Pupil, missed: [Miss], lamp_count: Int, s
     <text x="4" y="41" font-size="4">The dashed lines run from a lamp past a corner, and show where the shadows fall.</text>
     {drawing.plan("retry", division.shop, sheet.frame, lamplight, marks)}
     <text x="4" y="221.5" font-size="4.4" font-weight="bold">Put the lamps in</text>
-    {sheet.answer_boxes(lamp_count)}
-    <text x="4" y="235" font-size="4">Which {lamp_count} sockets will light every corner of the floor?</text>
+    {sheet.answer_boxes(id.lamp_count)}
+    <text x="4" y="235" font-size="4">Which {id.lamp_count} sockets will light every corner of the floor?</text>
     """
 
-  drawing.page("Light the Whole Shop: Try Again", drawing.caption(seed, lamp_count), body)
+  drawing.page("Light the Whole Shop: Try Again", id, body)
 }

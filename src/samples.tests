@@ -2,6 +2,7 @@
 import ./division { Division }
 import ./geometry { Point }
 import ./puzzle { Puzzle }
+import ./puzzle_id { PuzzleId }
 import ./shop { Shop }
 
 pub fn at(x: Int, y: Int) -> Point { Point { x, y } }
@@ -23,6 +24,9 @@ pub type Small = Int where 1 <= it <= 11
 pub fn sockets_in(shop: Shop, places: [(Small, Small)]) -> List<Point> {
   places.map(((x, y)) => at(x, y)).filter(socket => shop.is_open_floor(socket))
 }
+
+// For a test that has to name its puzzle, and doesn't mind how.
+pub const id = PuzzleId { seed: 7, lamp_count: 3 }
 
 // A square of 12, with a square shelf of 4 in the middle.
 pub fn island() -> Shop { shop_of(box(0, 0, 12, 12), [box(4, 4, 8, 8)]) }

@@ -6,6 +6,7 @@ import ./drawing { Frame, faint_ink, ink, number }
 import ./geometry { Point, Position }
 import ./labels { Circle }
 import ./lamps { Lamps }
+import ./puzzle_id { PuzzleId }
 import ./shop { Shop }
 
 pub const floor_color = "#fffdf7"
@@ -57,17 +58,11 @@ fn socket_marks(plan: Shop, sockets: [Point], crossed: Lamps) -> List<Html> {
   marks + crosses.map(place => cross(place))
 }
 
-pub fn draw(plan: Shop, sockets: [Point], lamp_count: Int, seed: Int) -> Html {
-  draw_with_hint(plan, sockets, 0, lamp_count, seed)
+pub fn draw(plan: Shop, sockets: [Point], id: PuzzleId) -> Html {
+  draw_with_hint(plan, sockets, 0, id)
 }
 
-pub fn draw_with_hint(
-  plan: Shop,
-  sockets: [Point],
-  crossed: Lamps,
-  lamp_count: Int,
-  seed: Int,
-) -> Html {
+pub fn draw_with_hint(plan: Shop, sockets: [Point], crossed: Lamps, id: PuzzleId) -> Html {
   marks = socket_marks(plan, sockets, crossed)
   hint_line: Html = if crossed == 0 {
     ""
@@ -81,14 +76,14 @@ pub fn draw_with_hint(
     <text x="124" y="11" font-size="3.6">Name</text>
     <path d="M135 11.5H186" stroke="{faint_ink}" stroke-width="0.25"/>
     <g font-size="4">
-    <text x="4" y="22">This shop has {sockets.size} lamp sockets, but the shopkeeper can afford only {lamp_count} lamps.</text>
-    <text x="4" y="28" font-weight="bold">Which {lamp_count} sockets will light every corner of the floor?</text>
+    <text x="4" y="22">This shop has {sockets.size} lamp sockets, but the shopkeeper can afford only {id.lamp_count} lamps.</text>
+    <text x="4" y="28" font-weight="bold">Which {id.lamp_count} sockets will light every corner of the floor?</text>
     <text x="4" y="34">Light goes in straight lines from the center of a socket. Walls and shelves (the solid blocks)</text>
     <text x="4" y="40">stop it, and it doesn’t bounce. Rule a line from a socket past a corner to see where a shadow falls.</text>
     </g>
     {drawing.plan("puzzle", plan, frame, floor_color, "{marks}")}{hint_line}
     <text x="4" y="221.5" font-size="4.4" font-weight="bold">Put the lamps in</text>
-    {answer_boxes(lamp_count)}
+    {answer_boxes(id.lamp_count)}
     <g font-size="3.6">
     <text x="4" y="235">There is just one answer, and fewer lamps won’t do.</text>
     <text x="4" y="241">Every wrong choice leaves a dark patch with room for this dot:</text>
@@ -96,5 +91,5 @@ pub fn draw_with_hint(
     </g>
     """
 
-  drawing.page("Light the Whole Shop", drawing.caption(seed, lamp_count), body)
+  drawing.page("Light the Whole Shop", id, body)
 }

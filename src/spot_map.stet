@@ -7,6 +7,7 @@ import ./labels { Circle }
 import ./lamps
 import ./overlay
 import ./puzzle { Puzzle }
+import ./puzzle_id { PuzzleId }
 import ./sheet
 
 const frame = Frame { ..sheet.frame, top: 31.0 }
@@ -53,7 +54,7 @@ fn dot(center: Position) -> Html {
   "<circle class='spot' cx='{x_of(center)}' cy='{y_of(center)}' r='{number(dots.radius)}' fill='{alert}'/>\n"
 }
 
-pub fn draw(puzzle: Puzzle, miss_counts: [Int], caption: Str) -> Html {
+pub fn draw(puzzle: Puzzle, miss_counts: [Int], id: PuzzleId) -> Html {
   circles = puzzle.spots.map(spot => Circle { center: spot.center, radius: dots.radius })
   spot_numbers = List.filled_by(circles.size, index => index + 1)
 
@@ -71,5 +72,5 @@ pub fn draw(puzzle: Puzzle, miss_counts: [Int], caption: Str) -> Html {
     {spot_table(puzzle, miss_counts)}
     """
 
-  drawing.page("Light the Whole Shop: Spots", caption, body)
+  drawing.page("Light the Whole Shop: Spots", id, body)
 }
