@@ -9,6 +9,7 @@ import ./key
 import ./lamps { Lamps }
 import ./maker
 import ./marking
+import ./messages { give_up, program, refuse }
 import ./puzzle_id { LampCount, PuzzleId, Seed }
 import ./retry
 import ./sheet
@@ -31,7 +32,6 @@ Options is cli.Cli {
   mark as "--mark FILE"
 }
 
-const program = "light-the-shop"
 const usual_lamp_count = 4
 const fresh_seeds = 1_000_000  // short enough to copy from a printed sheet
 
@@ -55,7 +55,7 @@ fn pupil_number(stem: Str, name: Str) -> Int? {
 // Names the pupils' pages in the folder, other than those with the numbers that were just saved.
 fn report_out_of_date(folder: Path, stem: Str, saved: Set<Int>) {
   names = io.list_names(folder) catch e {
-    Log.line("light-the-shop: warning: couldn't look for pages that are out of date: {e}")
+    messages.warn("couldn't look for pages that are out of date: {e}")
     return
   }
 
@@ -157,8 +157,6 @@ fn mark_class(file: Path, id: PuzzleId, out: cli.File?) {
   report_out_of_date(folder, name, saved)
 }
 
-fn refuse(reason: LogLine) -> u8 { cli.report(cli.invalid(program, reason)) }
-
 fn main() -> u8 {
   options = cli.read<Options>(program, reject_repeats: true) catch e { return cli.report(e) }
   {
@@ -173,11 +171,9 @@ fn main() -> u8 {
     }
   } catch e {
     return match e {
-      class_list.BadLine(line) => io.report(
-        2,
-        "light-the-shop: line {line.number}: expected a name, a colon and letters from A to L",
-      )
-      io.Error(reason) => io.report(1, "light-the-shop: {reason}")
+      class_list.BadLine(line) =>
+        give_up(2, "line {line.number}: expected a name, a colon and letters from A to L")
+      io.Error(reason) => give_up(1, "{reason}")
     }
   }
 

@@ -458,7 +458,8 @@ test "if the folder can't be listed, the marks are printed with a warning" with 
 
     outcome = run_command("-s 1 -l 4 --mark class.txt -o drop-box")
     expect outcome.exit_code == 0
-    expect outcome.stderr.contains("warning") and outcome.stderr.contains("drop-box")
+    expect outcome.stderr.starts_with("light-the-shop: warning: couldn't look for pages")
+    expect outcome.stderr.contains("drop-box")
     expect outcome.stdout
       == "Saved shop-1-4-lamps-spots.svg\nAna: ADHI is right\nShop 1, 4 lamps: 1 of 1 right.\n"
   })
@@ -553,7 +554,9 @@ test "notes count in a line's number, and # without a space doesn't begin one" w
   with_tool(() => {
     write_file("class.txt", "# Class 7b\nAna: ADHI\n# Dee: absent\n#Ben was absent\n")
     outcome = run_command("--seed 1 --lamps 4 --mark class.txt")
-    expect outcome.exit_code == 2 and outcome.stdout == "" and outcome.stderr.contains("line 4:")
+    expect outcome.exit_code == 2 and outcome.stdout == ""
+    expect outcome.stderr
+      == "light-the-shop: line 4: expected a name, a colon and letters from A to L\n"
   })
 }
 
