@@ -1,7 +1,6 @@
 // Makes one puzzle, and saves its pages or marks a class's answers to it.
 import cli
 import io
-import markup
 import ./audit
 import ./class_list
 import ./hint
@@ -10,6 +9,7 @@ import ./lamps { Lamps }
 import ./maker
 import ./marking
 import ./messages { give_up, program, refuse }
+import ./page_folder { PageFolder }
 import ./puzzle_id { LampCount, PuzzleId, Seed }
 import ./retry
 import ./sheet
@@ -34,40 +34,6 @@ Options is cli.Cli {
 
 const usual_lamp_count = 4
 const fresh_seeds = 1_000_000  // short enough to copy from a printed sheet
-
-fn make_folder(out: cli.File?) -> Path {
-  folder: Path = out?.path() else "."
-  if out is not none { io.make_folders(folder) }
-  folder
-}
-
-fn file_stem(id: PuzzleId) -> Text { "shop-{id.seed}-{id.lamp_count}-lamps" }
-
-fn pupil_file(stem: Str, number: Int) -> Text { "{stem}-pupil-{number}.svg" }
-
-// The number of the pupil whose page would be saved under just this name.
-fn pupil_number(stem: Str, name: Str) -> Int? {
-  digits = try name.strip_prefix("{stem}-pupil-")
-  number = try digits.trim_suffix(".svg").parse_digits(10)
-  if number >= 1 and name == pupil_file(stem, number) { number } else { none }
-}
-
-// Names the pupils' pages in the folder, other than those with the numbers that were just saved.
-fn report_out_of_date(folder: Path, stem: Str, saved: Set<Int>) {
-  names = io.list_names(folder) catch e {
-    messages.warn("couldn't look for pages that are out of date: {e}")
-    return
-  }
-
-  for number in names.filter_map(name => pupil_number(stem, name)).sorted() {
-    if not saved.has(number) { Console.print("Out of date: {pupil_file(stem, number)}") }
-  }
-}
-
-fn save(folder: Path, name: Str, page: Html) {
-  io.save("{folder}/{name}", page.xml())
-  Console.print("Saved {name}")
-}
 
 fn run(options: Options) {
   // The pages are drawn from the one puzzle that was made. The sheet gets its shop and its
@@ -96,34 +62,33 @@ fn run(options: Options) {
       and named == hint.crossed_out(made)
   }
 
-  folder = make_folder(options.out)
   id = PuzzleId {
     seed: options.seed else Random.below(fresh_seeds),
     lamp_count: options.lamps else usual_lamp_count,
   }
 
+  var folder = PageFolder.make(options.out?.path(), id)
   puzzle = maker.make(id.seed, id.lamp_count)
-  name = file_stem(id)
   (plan, sockets) = (puzzle.division.shop, puzzle.division.sockets())
-  save(folder, "{name}-puzzle.svg", sheet.draw(plan, sockets, id))
-  save(folder, "{name}-key.svg", key.draw(puzzle, id))
+  folder.save(:sheet, sheet.draw(plan, sockets, id))
+  folder.save(:key, key.draw(puzzle, id))
   crossed: Lamps? = if options.hint { hint.crossed_out(puzzle) } else { none }
   if crossed is some(set) {
-    save(folder, "{name}-hint.svg", sheet.draw_with_hint(plan, sockets, set, id))
+    folder.save(:hint, sheet.draw_with_hint(plan, sockets, set, id))
   }
 
   Console.print("{id.caption()}: the answer is {lamps.names(puzzle.answer)}.")
   if crossed is some(set) { Console.print(hint.report(set)) }
 }
 
-fn mark_class(file: Path, id: PuzzleId, out: cli.File?) {
+fn mark_class(file: Path, id: PuzzleId, out: Path?) {
   // Nothing is deleted, and the only file that's read is the class's.
   claim never uses files except [io.read_text, io.list_names, io.make_folders, io.save]
   claim before io.read_text(path, _) { path == file }
 
   // A file that's refused leaves nothing behind.
-  claim before make_folder(_) { class_list.parse returned _ }
-  claim before save(_, _, _) { class_list.parse returned _ }
+  claim before PageFolder.make(_, _) { class_list.parse returned _ }
+  claim before PageFolder.save(_, _, _) { class_list.parse returned _ }
 
   // The class is marked against the audited puzzle that this seed makes.
   claim before marking.report(marked, _, _) {
@@ -140,21 +105,17 @@ fn mark_class(file: Path, id: PuzzleId, out: cli.File?) {
   }
 
   pupils = class_list.parse(io.read_text(file))
-  folder = make_folder(out)
+  var folder = PageFolder.make(out, id)
   puzzle = maker.make(id.seed, id.lamp_count)
-  name = file_stem(id)
   miss_counts = marking.miss_counts(puzzle, pupils)
-  save(folder, "{name}-spots.svg", spot_map.draw(puzzle, miss_counts, id))
-  var saved = Set<Int>()
+  folder.save(:spots, spot_map.draw(puzzle, miss_counts, id))
   for index, pupil in pupils {
     :misses(missed) = marking.mark(puzzle, pupil.chosen) else continue
-    page = retry.draw(puzzle.division, pupil, missed, id)
-    save(folder, pupil_file(name, index + 1), page)
-    saved.add(index + 1)
+    folder.save(:pupil(index + 1), retry.draw(puzzle.division, pupil, missed, id))
   }
 
   for line in marking.report(puzzle, pupils, id) { Console.print(line) }
-  report_out_of_date(folder, name, saved)
+  folder.report_out_of_date()
 }
 
 fn main() -> u8 {
@@ -164,7 +125,7 @@ fn main() -> u8 {
       (none, _, _) => run(options)
       _ if options.hint => return refuse("--hint can't be used with --mark")
       (some(file), some(seed), some(lamp_count)) =>
-        mark_class(file.path(), PuzzleId { seed, lamp_count }, options.out)
+        mark_class(file.path(), PuzzleId { seed, lamp_count }, options.out?.path())
       (_, none, none) => return refuse("--mark needs --seed and --lamps")
       (_, none, _) => return refuse("--mark needs --seed")
       (_, _, none) => return refuse("--mark needs --lamps")

@@ -443,11 +443,6 @@ test "after a class of none, every pupil's page is out of date, even a folder" w
   })
 }
 
-test "a number that no pupil could have doesn't make a page" {
-  number = each("", "0", "-1", "+1", "01", "1.svg", "9223372036854775808")
-  expect pupil_number("shop", "shop-pupil-{number}.svg") is none
-}
-
 test "if the folder can't be listed, the marks are printed with a warning" with scenarios {
   with_tool(() => {
     write_file("class.txt", "Ana: ADHI\n")
