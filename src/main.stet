@@ -5,7 +5,7 @@ import ./audit
 import ./class_list
 import ./hint
 import ./key
-import ./lamps { Lamps }
+import ./lamps
 import ./maker
 import ./marking
 import ./messages { give_up, program, refuse }
@@ -36,20 +36,14 @@ const usual_lamp_count = 4
 const fresh_seeds = 1_000_000  // short enough to copy from a printed sheet
 
 fn run(options: Options) {
-  // The pages are drawn from the one puzzle that was made. The sheet gets its shop and its
-  // sockets, and otherwise only the two numbers that it was made from.
+  // The pages are drawn from the one puzzle that was made.
   claim maker.make.calls.size <= 1
   claim before key.draw(drawn, _) { audit.is_sound(drawn) }
   claim before key.draw(drawn, _) { last maker.make returned made and identical(drawn, made) }
-  claim before sheet.draw(plan, sockets, id) {
-    last maker.make(id.seed, id.lamp_count) returned made
-      and identical(plan, made.division.shop)
-      and sockets == made.division.reaches.map(reach => reach.lamp)
-  }
 
-  // So does the hint, with the sockets to cross out. The ordinary sheet is drawn with none.
-  claim before sheet.draw_with_hint(plan, sockets, crossed, id) {
-    last maker.make(id.seed, id.lamp_count) returned made
+  // A sheet gets its shop, its sockets and its id, and either no crosses or the hint's.
+  claim before sheet.draw(plan, sockets, named, crossed) {
+    last maker.make(named.seed, named.lamp_count) returned made
       and identical(plan, made.division.shop)
       and sockets == made.division.reaches.map(reach => reach.lamp)
       and (crossed == 0 or crossed == hint.crossed_out(made))
@@ -57,7 +51,7 @@ fn run(options: Options) {
 
   // The printed line gets the same sockets as the hint's page.
   claim before hint.report(named) {
-    last sheet.draw_with_hint(crossed: named) returned _
+    last sheet.draw(crossed: named) returned _
       and last maker.make returned made
       and named == hint.crossed_out(made)
   }
@@ -72,13 +66,16 @@ fn run(options: Options) {
   (plan, sockets) = (puzzle.division.shop, puzzle.division.sockets())
   folder.save(:sheet, sheet.draw(plan, sockets, id))
   folder.save(:key, key.draw(puzzle, id))
-  crossed: Lamps? = if options.hint { hint.crossed_out(puzzle) } else { none }
-  if crossed is some(set) {
-    folder.save(:hint, sheet.draw_with_hint(plan, sockets, set, id))
+
+  // These wait until every page is saved, so that a run that fails prints no answer.
+  var lines: List<Text> = ["{id.caption()}: the answer is {lamps.names(puzzle.answer)}."]
+  if options.hint {
+    crossed = hint.crossed_out(puzzle)
+    folder.save(:hint, sheet.draw(plan, sockets, id, crossed))
+    lines.push(hint.report(crossed))
   }
 
-  Console.print("{id.caption()}: the answer is {lamps.names(puzzle.answer)}.")
-  if crossed is some(set) { Console.print(hint.report(set)) }
+  for line in lines { Console.print(line) }
 }
 
 fn mark_class(file: Path, id: PuzzleId, out: Path?) {

@@ -58,11 +58,8 @@ fn socket_marks(plan: Shop, sockets: [Point], crossed: Lamps) -> List<Html> {
   marks + crosses.map(place => cross(place))
 }
 
-pub fn draw(plan: Shop, sockets: [Point], id: PuzzleId) -> Html {
-  draw_with_hint(plan, sockets, 0, id)
-}
-
-pub fn draw_with_hint(plan: Shop, sockets: [Point], crossed: Lamps, id: PuzzleId) -> Html {
+// The ordinary sheet crosses nothing out.
+pub fn draw(plan: Shop, sockets: [Point], id: PuzzleId, crossed: Lamps = 0) -> Html {
   marks = socket_marks(plan, sockets, crossed)
   hint_line: Html = if crossed == 0 {
     ""

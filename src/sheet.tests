@@ -16,7 +16,7 @@ test "the sample dot is 3 mm across, which is half a square of the plan" {
 }
 
 test "the hint has a cross on each socket that it's given, and a line about them" {
-  page = draw_with_hint(samples.elbow(), samples.elbow_sockets(), lamps.only(1), samples.id).xml()
+  page = draw(samples.elbow(), samples.elbow_sockets(), samples.id, crossed: lamps.only(1)).xml()
   expect page.count(`class="cross"`) == 1
   expect page.contains(`d="M2.45,23.55 3.55,22.45M2.45,22.45 3.55,23.55"`)
   expect page.contains(">You won't need the crossed-out sockets.</text>")
