@@ -1,19 +1,11 @@
-// Makes one puzzle, and saves its pages or marks a class's answers to it.
+// Reads the options, runs the job that they ask for, and chooses the exit code.
 import cli
 import io
-import ./audit
 import ./class_list
-import ./hint
-import ./key
-import ./lamps
-import ./maker
-import ./marking
+import ./mark_class
 import ./messages { give_up, program, refuse }
-import ./page_folder { PageFolder }
 import ./puzzle_id { LampCount, PuzzleId, Seed }
-import ./retry
-import ./sheet
-import ./spot_map
+import ./set_puzzle
 
 // Makes a sight-line puzzle: which few lamp sockets light the whole shop?
 data Options {
@@ -35,94 +27,22 @@ Options is cli.Cli {
 const usual_lamp_count = 4
 const fresh_seeds = 1_000_000  // short enough to copy from a printed sheet
 
-fn run(options: Options) {
-  // The pages are drawn from the one puzzle that was made.
-  claim maker.make.calls.size <= 1
-  claim before key.draw(drawn, _) { audit.is_sound(drawn) }
-  claim before key.draw(drawn, _) { last maker.make returned made and identical(drawn, made) }
-
-  // A sheet gets its shop, its sockets and its id, and either no crosses or the hint's.
-  claim before sheet.draw(plan, sockets, named, crossed) {
-    last maker.make(named.seed, named.lamp_count) returned made
-      and identical(plan, made.division.shop)
-      and sockets == made.division.reaches.map(reach => reach.lamp)
-      and (crossed == 0 or crossed == hint.crossed_out(made))
-  }
-
-  // The printed line gets the same sockets as the hint's page.
-  claim before hint.report(named) {
-    last sheet.draw(crossed: named) returned _
-      and last maker.make returned made
-      and named == hint.crossed_out(made)
-  }
-
-  id = PuzzleId {
+fn puzzle_to_set(options: Options) -> PuzzleId {
+  PuzzleId {
     seed: options.seed else Random.below(fresh_seeds),
     lamp_count: options.lamps else usual_lamp_count,
   }
-
-  var folder = PageFolder.make(options.out?.path(), id)
-  puzzle = maker.make(id.seed, id.lamp_count)
-  (plan, sockets) = (puzzle.division.shop, puzzle.division.sockets())
-  folder.save(:sheet, sheet.draw(plan, sockets, id))
-  folder.save(:key, key.draw(puzzle, id))
-
-  // These wait until every page is saved, so that a run that fails prints no answer.
-  var lines: List<Text> = ["{id.caption()}: the answer is {lamps.names(puzzle.answer)}."]
-  if options.hint {
-    crossed = hint.crossed_out(puzzle)
-    folder.save(:hint, sheet.draw(plan, sockets, id, crossed))
-    lines.push(hint.report(crossed))
-  }
-
-  for line in lines { Console.print(line) }
-}
-
-fn mark_class(file: Path, id: PuzzleId, out: Path?) {
-  // Nothing is deleted, and the only file that's read is the class's.
-  claim never uses files except [io.read_text, io.list_names, io.make_folders, io.save]
-  claim before io.read_text(path, _) { path == file }
-
-  // A file that's refused leaves nothing behind.
-  claim before PageFolder.make(_, _) { class_list.parse returned _ }
-  claim before PageFolder.save(_, _, _) { class_list.parse returned _ }
-
-  // The class is marked against the audited puzzle that this seed makes.
-  claim before marking.report(marked, _, _) {
-    audit.is_sound(marked)
-      and last maker.make(id.seed, id.lamp_count) returned made
-      and identical(marked, made)
-  }
-
-  // A pupil's page gets that puzzle's floor, and the spots that were missed with their own lamps.
-  claim before retry.draw(floor, pupil, missed, _) {
-    last maker.make(id.seed, id.lamp_count) returned made
-      and identical(floor, made.division)
-      and marking.are_misses(missed, made, pupil.chosen)
-  }
-
-  pupils = class_list.parse(io.read_text(file))
-  var folder = PageFolder.make(out, id)
-  puzzle = maker.make(id.seed, id.lamp_count)
-  miss_counts = marking.miss_counts(puzzle, pupils)
-  folder.save(:spots, spot_map.draw(puzzle, miss_counts, id))
-  for index, pupil in pupils {
-    :misses(missed) = marking.mark(puzzle, pupil.chosen) else continue
-    folder.save(:pupil(index + 1), retry.draw(puzzle.division, pupil, missed, id))
-  }
-
-  for line in marking.report(puzzle, pupils, id) { Console.print(line) }
-  folder.report_out_of_date()
 }
 
 fn main() -> u8 {
   options = cli.read<Options>(program, reject_repeats: true) catch e { return cli.report(e) }
+  out = options.out?.path()
   {
     match (options.mark, options.seed, options.lamps) {
-      (none, _, _) => run(options)
+      (none, _, _) => set_puzzle.run(puzzle_to_set(options), out, with_hint: options.hint)
       _ if options.hint => return refuse("--hint can't be used with --mark")
       (some(file), some(seed), some(lamp_count)) =>
-        mark_class(file.path(), PuzzleId { seed, lamp_count }, options.out?.path())
+        mark_class.run(PuzzleId { seed, lamp_count }, out, file.path())
       (_, none, none) => return refuse("--mark needs --seed and --lamps")
       (_, none, _) => return refuse("--mark needs --seed")
       (_, _, none) => return refuse("--mark needs --lamps")
