@@ -1,5 +1,5 @@
-// The parts of a picture that the puzzle sheet and the key share. A page is measured in
-// millimeters, and a plan on it in squares.
+// What every page is drawn with: the colors, the page itself and the shop's plan. A page is
+// measured in millimeters, and a plan on it in squares.
 import markup
 import ./division { Piece }
 import ./geometry { Point, Position, Segment }
@@ -74,15 +74,6 @@ pub fn plan(id: Str, plan: Shop, frame: Frame, floor_color: Str, marks: Html) ->
     """
 }
 
-// A socket's letter goes on whichever side is furthest from the walls.
-pub fn letter_position(plan: Shop, socket: Point) -> Position {
-  center = socket.position()
-  sides = [(0.68, 0.68), (-0.68, 0.68), (0.68, -0.68), (-0.68, -0.68), (0.85, 0.0), (-0.85, 0.0)]
-  places = sides.map(((x, y)) => Position { x: center.x + x, y: center.y + y })
-  places.max_by(place => min(plan.distance_to_walls(place), 1.0))
-    else panic("there are sides to choose from")
-}
-
 // A ring with a pinpoint at its center to lay the ruler on, and the socket's letter.
 pub fn socket(socket: Socket, center: Position, label: Position) -> Html {
   """
@@ -95,9 +86,3 @@ pub fn socket(socket: Socket, center: Position, label: Position) -> Html {
 
 expect number(2.0) == "2" and number(1.0 / 3.0) == "0.3333" and number(-1e-9) == "0"
 expect points([Position { x: 1.5, y: 0.0 }, Position { x: 2.0, y: 26.0 }]) == "1.5,26 2,0"
-
-test "in a narrow aisle, the letter goes beside the socket" {
-  aisle = [(0, 0), (12, 0), (12, 2), (0, 2)].map(((x, y)) => Point { x, y })
-  plan = Shop.of(aisle, []) else panic("the aisle is a valid shop")
-  expect letter_position(plan, Point { x: 6, y: 1 }).y == 1.0
-}

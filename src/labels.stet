@@ -1,10 +1,16 @@
 // Finds places on a plan for letters and numbers, clear of the rings and of each other.
 import math { tau }
-import ./drawing
 import ./geometry { Point, Position }
 import ./shop { Shop }
 
 pub data Circle { center: Position, radius: F64 }
+
+// How thick a ring is, with its white edges.
+pub const ring_width = 0.22
+
+// A ring is drawn just inside its circle, so that what keeps out of the circle is clear of the
+// ring. This is the radius of the middle of its stroke.
+pub fn Circle.ring_radius(self) -> F64 { @radius - ring_width / 2.0 }
 
 // In squares. A letter, or a number of two digits, fits in this radius.
 pub const label_radius = 0.65
@@ -54,9 +60,18 @@ fn wall_gap(plan: Shop, place: Position) -> F64 { min(plan.distance_to_walls(pla
 
 fn around_socket(socket: Point) -> Circle { Circle { center: socket.position(), radius: 0.4 } }
 
+// A socket's letter goes on whichever side is furthest from the walls.
+fn letter_position(plan: Shop, socket: Point) -> Position {
+  center = socket.position()
+  sides = [(0.68, 0.68), (-0.68, 0.68), (0.68, -0.68), (-0.68, -0.68), (0.85, 0.0), (-0.85, 0.0)]
+  places = sides.map(((x, y)) => Position { x: center.x + x, y: center.y + y })
+  places.max_by(place => min(plan.distance_to_walls(place), 1.0))
+    else panic("there are sides to choose from")
+}
+
 // Each letter stands where it does on the sheet, unless a ring is in its way.
 pub fn for_sockets(plan: Shop, sockets: [Point], rings: [Circle]) -> List<Position> {
-  var places = sockets.map(socket => drawing.letter_position(plan, socket))
+  var places = sockets.map(socket => letter_position(plan, socket))
   for index, socket in sockets {
     if is_clear(places[index], rings) { continue }
     others = (places[..index] + places[index + 1..]).map(place => around_label(place))
@@ -74,7 +89,7 @@ fn around_label(center: Position) -> Circle { Circle { center, radius: label_rad
 pub fn pointer(circle: Circle, place: Position) -> (Position, Position) {
   distance = circle.center.distance_to(place)
   (
-    circle.center.toward(place, (circle.radius - 0.11) / distance),
+    circle.center.toward(place, circle.ring_radius() / distance),
     circle.center.toward(place, (distance - 0.5) / distance),
   )
 }

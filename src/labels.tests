@@ -3,11 +3,17 @@ import ./samples { at }
 // Tenths of a square, from a socket.
 type Offset = Int where -20 <= it <= 20
 
+test "in a narrow aisle, the letter goes beside the socket" {
+  aisle = [(0, 0), (12, 0), (12, 2), (0, 2)].map(((x, y)) => Point { x, y })
+  plan = Shop.of(aisle, []) else panic("the aisle is a valid shop")
+  expect letter_position(plan, Point { x: 6, y: 1 }).y == 1.0
+}
+
 test "with no ring near it, a letter stands where it does on the sheet" {
   (plan, sockets) = (samples.furnished(), samples.furnished_sockets())
   far_ring = Circle { center: at(12, 1).position(), radius: 1.0 }
   expect for_sockets(plan, sockets, [far_ring])
-    == sockets.map(socket => drawing.letter_position(plan, socket))
+    == sockets.map(socket => letter_position(plan, socket))
 }
 
 test "a letter keeps out of a ring, and stays nearer to its socket than to any other" (

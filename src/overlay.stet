@@ -43,11 +43,10 @@ fn thin_socket_mark(center: Position) -> Html {
     """
 }
 
-// The circle is the ring's outer edge, so that what keeps out of the circle is clear of the ring.
 pub fn ring(circle: Circle) -> Html {
-  (x, y, radius) = (x_of(circle.center), y_of(circle.center), number(circle.radius - 0.11))
+  (x, y, radius) = (x_of(circle.center), y_of(circle.center), number(circle.ring_radius()))
   """
-    <circle cx="{x}" cy="{y}" r="{radius}" fill="none" stroke="white" stroke-width="0.22"/>
+    <circle cx="{x}" cy="{y}" r="{radius}" fill="none" stroke="white" stroke-width="{number(labels.ring_width)}"/>
     <circle class="ring" cx="{x}" cy="{y}" r="{radius}" fill="none" stroke="{alert}" stroke-width="0.13"/>
 
     """
