@@ -47,8 +47,7 @@ pub fn draw(division: Division, pupil: Pupil, missed: [Miss], id: PuzzleId) -> H
     <text x="4" y="35" font-size="4">The dark floor gets none of your light, and each ring marks a spot that you missed.</text>
     <text x="4" y="41" font-size="4">The dashed lines run from a lamp past a corner, and show where the shadows fall.</text>
     {drawing.plan("retry", division.shop, sheet.frame, lamplight, marks)}
-    <text x="4" y="221.5" font-size="4.4" font-weight="bold">Put the lamps in</text>
-    {sheet.answer_boxes(id.lamp_count)}
+    {sheet.answer_line(id.lamp_count)}
     <text x="4" y="235" font-size="4">Which {id.lamp_count} sockets will light every corner of the floor?</text>
     """
 

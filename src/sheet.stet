@@ -15,7 +15,8 @@ const dot_radius_mm = dots.radius * frame.square
 
 expect dot_radius_mm * 2.0 == 3.0
 
-pub fn answer_boxes(lamp_count: Int) -> List<Html> {
+// Where a pupil writes their answer, with a box for each lamp.
+pub fn answer_line(lamp_count: Int) -> Html {
   var boxes = List<Html>()
   for index in 0..lamp_count {
     boxes.push("""
@@ -24,7 +25,10 @@ pub fn answer_boxes(lamp_count: Int) -> List<Html> {
       """)
   }
 
-  boxes
+  """
+    <text x="4" y="221.5" font-size="4.4" font-weight="bold">Put the lamps in</text>
+    {boxes}
+    """
 }
 
 // The ends of one stroke, and then of the other. They reach well past the socket's ring, since a
@@ -79,8 +83,7 @@ pub fn draw(plan: Shop, sockets: [Point], id: PuzzleId, crossed: Lamps = 0) -> H
     <text x="4" y="40">stop it, and it doesn’t bounce. Rule a line from a socket past a corner to see where a shadow falls.</text>
     </g>
     {drawing.plan("puzzle", plan, frame, floor_color, "{marks}")}{hint_line}
-    <text x="4" y="221.5" font-size="4.4" font-weight="bold">Put the lamps in</text>
-    {answer_boxes(id.lamp_count)}
+    {answer_line(id.lamp_count)}
     <g font-size="3.6">
     <text x="4" y="235">There is just one answer, and fewer lamps won’t do.</text>
     <text x="4" y="241">Every wrong choice leaves a dark patch with room for this dot:</text>
