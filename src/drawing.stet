@@ -3,7 +3,6 @@
 import markup
 import ./division { Piece }
 import ./geometry { Point, Position, Segment }
-import ./lamps { Socket }
 import ./puzzle_id { PuzzleId }
 import ./shop { Shop }
 
@@ -74,12 +73,10 @@ pub fn plan(id: Str, plan: Shop, frame: Frame, floor_color: Str, marks: Html) ->
     """
 }
 
-// A ring with a pinpoint at its center to lay the ruler on, and the socket's letter.
-pub fn socket(socket: Socket, center: Position, label: Position) -> Html {
+// A letter or a number on a plan, with a white edge so that it reads on any paint.
+pub fn label(place: Position, words: Str, color: Str) -> Html {
   """
-    <circle class="socket" cx="{x_of(center)}" cy="{y_of(center)}" r="0.34" fill="white" stroke="{ink}" stroke-width="0.06"/>
-    <circle cx="{x_of(center)}" cy="{y_of(center)}" r="0.07"/>
-    <text x="{x_of(label)}" y="{y_of(label)}" dy="0.3" font-size="0.85" font-weight="bold" text-anchor="middle">{lamps.letter(socket)}</text>
+    <text x="{x_of(place)}" y="{y_of(place)}" dy="0.3" font-size="0.85" font-weight="bold" text-anchor="middle" fill="{color}" stroke="white" stroke-width="0.4" stroke-linejoin="round" paint-order="stroke">{words}</text>
 
     """
 }

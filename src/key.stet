@@ -1,12 +1,13 @@
 // The teacher's key: the answer, the most tempting wrong answer, and what each socket reaches.
 import markup
 import ./darkness
-import ./drawing { Frame, faint_ink, ink, lamp_color, lamplight, number, x_of, y_of }
+import ./drawing { Frame, faint_ink, lamp_color, lamplight, number, x_of, y_of }
 import ./labels { Circle }
 import ./lamps { Socket }
 import ./overlay
 import ./puzzle { Puzzle }
 import ./puzzle_id { PuzzleId }
+import ./socket_marks
 
 const lamp_colors: List<Text> = [lamp_color, "#1f8fdd", "#e5487f", "#22a565", "#8d5be0"]
 const shade = "#3c3757"
@@ -49,14 +50,7 @@ fn answer_panel(puzzle: Puzzle) -> Html {
     marks.push(glow(puzzle, socket, lamp_colors[rank]))
   }
 
-  marks.append(
-    overlay.sockets(
-      puzzle.division,
-      puzzle.answer,
-      [],
-      socket => color_of(puzzle, socket) else "white",
-    )
-  )
+  marks.append(socket_marks.on_answer(puzzle.division, socket => color_of(puzzle, socket)))
   frame = Frame { left: 6.0, top: 29.0, square: 3.9 }
   """
     <text x="4" y="21" font-size="4.6" font-weight="bold">The answer: {lamps.names(puzzle.answer)}</text>
@@ -70,7 +64,7 @@ fn tempting_panel(puzzle: Puzzle) -> Html {
   marks: Html = """
     {darkness.draw(puzzle.division, puzzle.tempting)}
     {overlay.ring(ring)}
-    {overlay.sockets_over_darkness(puzzle.division, puzzle.tempting, [ring])}
+    {socket_marks.on_darkness(puzzle.division, puzzle.tempting, [ring])}
     """
 
   // The ring may stick out 3.7 mm beyond the grid, so the words above and below leave it that much.
@@ -88,7 +82,7 @@ fn thumbnail(puzzle: Puzzle, socket: Socket) -> Html {
   marks: Html = """
     {lit_polygon(puzzle, socket, "white", 1.0)}
     {lit_polygon(puzzle, socket, color else lamplight, if color is none { 1.0 } else { 0.7 })}
-    <circle cx="{x_of(lamp)}" cy="{y_of(lamp)}" r="0.8" fill="{ink}" stroke="white" stroke-width="0.3"/>
+    {socket_marks.on_thumbnail(lamp)}
     """
 
   frame = Frame {

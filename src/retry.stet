@@ -12,6 +12,7 @@ import ./marking { Miss }
 import ./overlay
 import ./puzzle_id { PuzzleId }
 import ./sheet
+import ./socket_marks
 
 const name_size = 6.5
 const name_width = 182.0
@@ -36,7 +37,7 @@ pub fn draw(division: Division, pupil: Pupil, missed: [Miss], id: PuzzleId) -> H
   marks: Html = """
     {darkness.draw(division, pupil.chosen)}
     {rings.map(ring => overlay.ring(ring))}
-    {overlay.sockets_over_darkness(division, pupil.chosen, rings)}
+    {socket_marks.on_darkness(division, pupil.chosen, rings)}
     {overlay.numbers(division, rings, missed.map(miss => miss.number))}
     """
 

@@ -8,6 +8,7 @@ import ./labels { Circle }
 import ./lamps { Lamps }
 import ./puzzle_id { PuzzleId }
 import ./shop { Shop }
+import ./socket_marks
 
 pub const floor_color = "#fffdf7"
 pub const frame = Frame { left: 5.0, top: 48.0, square: 6.0 }
@@ -50,21 +51,15 @@ fn cross(socket: Point) -> Html {
 }
 
 // Letters keep clear of the crosses' tips.
-fn socket_marks(plan: Shop, sockets: [Point], crossed: Lamps) -> List<Html> {
+fn sockets_and_crosses(plan: Shop, sockets: [Point], crossed: Lamps) -> List<Html> {
   crosses = lamps.sockets(crossed).map(socket => sockets[socket])
   tips = crosses.flat_map(place => cross_tips(place)).map(center => Circle { center, radius: 0.1 })
-  letters = labels.for_sockets(plan, sockets, tips)
-  var marks = List<Html>()
-  for socket, place in sockets {
-    marks.push(drawing.socket(socket, place.position(), letters[socket]))
-  }
-
-  marks + crosses.map(place => cross(place))
+  socket_marks.on_sheet(plan, sockets, tips) + crosses.map(place => cross(place))
 }
 
 // The ordinary sheet crosses nothing out.
 pub fn draw(plan: Shop, sockets: [Point], id: PuzzleId, crossed: Lamps = 0) -> Html {
-  marks = socket_marks(plan, sockets, crossed)
+  marks = sockets_and_crosses(plan, sockets, crossed)
   hint_line: Html = if crossed == 0 {
     ""
   } else {

@@ -9,6 +9,7 @@ import ./overlay
 import ./puzzle { Puzzle }
 import ./puzzle_id { PuzzleId }
 import ./sheet
+import ./socket_marks
 
 const frame = Frame { ..sheet.frame, top: 31.0 }
 
@@ -60,7 +61,7 @@ pub fn draw(puzzle: Puzzle, miss_counts: [Int], id: PuzzleId) -> Html {
 
   // The dots go on top, since one may stand on a socket.
   marks: Html = """
-    {overlay.sockets(puzzle.division, 0, circles, _ => "none")}
+    {socket_marks.on_spot_map(puzzle.division, circles)}
     {overlay.numbers(puzzle.division, circles, spot_numbers)}
     {circles.map(circle => dot(circle.center))}
     """
