@@ -35,16 +35,22 @@ fn ruler_lines(division: Division, chosen: Lamps) -> List<Segment> {
   lines
 }
 
-// The dark floor and the dashed lines that bound it, to go on a plan. The floor's stroke is thinner
-// than those lines. Without it, a screen shows hairs of light where many small pieces meet.
-pub fn draw(division: Division, chosen: Lamps) -> Html {
+// The clip path of a page's dark floor. Only `draw` makes one, so no mark can be cut to a path that
+// isn't on the page.
+pub type Clip { id: Literal }
+
+pub fn Clip.only_in_the_dark(self, marks: Html) -> Html { "<g clip-path='url(#{@id})'>{marks}</g>" }
+
+// The dark floor, the dashed lines that bound it and the marks on top, to go on a plan. The floor's
+// stroke is thinner than those lines. Without it, a screen shows hairs of light where many small
+// pieces meet.
+pub fn draw(division: Division, chosen: Lamps, marks_on_top: fn(Clip) -> Html) -> Html {
+  clip = Clip { id: "darkness" }
   patches = drawing.patches(division.dark_pieces(chosen))
   """
-    <clipPath id="darkness"><path d="{patches}"/></clipPath>
+    <clipPath id="{clip.id}"><path d="{patches}"/></clipPath>
     <path class="dark" d="{patches}" fill="{dark_color}" stroke="{dark_color}" stroke-width="0.03" stroke-linejoin="round"/>
     <path class="ruler" d="{drawing.lines(ruler_lines(division, chosen))}" stroke="{alert}" stroke-width="0.07" stroke-dasharray="0.3 0.15"/>
+    {marks_on_top(clip)}
     """
 }
-
-// Shows the marks only on the dark floor that `draw` has put on this page.
-pub fn only_in_the_dark(marks: Html) -> Html { "<g clip-path='url(#darkness)'>{marks}</g>" }

@@ -61,11 +61,7 @@ fn answer_panel(puzzle: Puzzle) -> Html {
 
 fn tempting_panel(puzzle: Puzzle) -> Html {
   ring = Circle { center: puzzle.dark_corner.center, radius: 1.2 }
-  marks: Html = """
-    {darkness.draw(puzzle.division, puzzle.tempting)}
-    {overlay.ring(ring)}
-    {socket_marks.on_darkness(puzzle.division, puzzle.tempting, [ring])}
-    """
+  marks = overlay.wrong_answer(puzzle.division, puzzle.tempting, [ring])
 
   // The ring may stick out 3.7 mm beyond the grid, so the words above and below leave it that much.
   frame = Frame { left: 6.0, top: 146.2, square: 3.9 }

@@ -1,17 +1,30 @@
-// The rings and numbers that go over a painted plan. Each is both dark and white, to read on any
-// paint.
+// What's laid over a plan to point out its spots: a wrong answer's ringed darkness, and numbers.
 import markup
+import ./darkness
 import ./division { Division }
 import ./drawing { alert, number, x_of, y_of }
 import ./labels { Circle }
+import ./lamps { Lamps }
+import ./socket_marks
 
-pub fn ring(circle: Circle) -> Html {
+// Both dark and white, to read on any paint.
+fn ring(circle: Circle) -> Html {
   (x, y, radius) = (x_of(circle.center), y_of(circle.center), number(circle.ring_radius()))
   """
     <circle cx="{x}" cy="{y}" r="{radius}" fill="none" stroke="white" stroke-width="{number(labels.ring_width)}"/>
     <circle class="ring" cx="{x}" cy="{y}" r="{radius}" fill="none" stroke="{alert}" stroke-width="0.13"/>
 
     """
+}
+
+// What a wrong answer leaves dark, with rings over that, and the sockets over both.
+pub fn wrong_answer(division: Division, chosen: Lamps, rings: [Circle]) -> Html {
+  darkness.draw(division, chosen, clip => {
+    """
+      {rings.map(circle => ring(circle))}
+      {socket_marks.on_darkness(division, chosen, rings, clip)}
+      """
+  })
 }
 
 // Each circle's number, with a line from one to the other, since circles may be close together.

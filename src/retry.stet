@@ -12,7 +12,6 @@ import ./marking { Miss }
 import ./overlay
 import ./puzzle_id { PuzzleId }
 import ./sheet
-import ./socket_marks
 
 const name_size = 6.5
 const name_width = 182.0
@@ -35,9 +34,7 @@ fn name_line(name: Str) -> Html {
 pub fn draw(division: Division, pupil: Pupil, missed: [Miss], id: PuzzleId) -> Html {
   rings = missed.map(miss => Circle { center: miss.center, radius: 0.85 })
   marks: Html = """
-    {darkness.draw(division, pupil.chosen)}
-    {rings.map(ring => overlay.ring(ring))}
-    {socket_marks.on_darkness(division, pupil.chosen, rings)}
+    {overlay.wrong_answer(division, pupil.chosen, rings)}
     {overlay.numbers(division, rings, missed.map(miss => miss.number))}
     """
 

@@ -1,6 +1,6 @@
 // Draws sockets and their letters. Each pub function is named for the plan that it draws them on.
 import markup
-import ./darkness
+import ./darkness { Clip }
 import ./division { Division }
 import ./drawing { ink, x_of, y_of }
 import ./geometry { Point, Position }
@@ -49,7 +49,7 @@ fn empty(center: Position) -> Html { white_edged(center, "0.3", "none") }
 // An empty socket with no white edge, which would hide too much of a small dark patch. It turns
 // white where it's in the dark. The worst patch for it is the disc that it just fills, and it
 // covers 32% of that, so there's no room for a thicker line or a smaller circle.
-fn thin_empty(center: Position) -> Html {
+fn thin_empty(center: Position, clip: Clip) -> Html {
   (x, y) = (x_of(center), y_of(center))
   white: Html = """
     <circle cx="{x}" cy="{y}" r="0.34" fill="none" stroke="white" stroke-width="0.06"/>
@@ -59,7 +59,7 @@ fn thin_empty(center: Position) -> Html {
   """
     <circle class="socket" cx="{x}" cy="{y}" r="0.34" fill="none" stroke="{ink}" stroke-width="0.06"/>
     <circle cx="{x}" cy="{y}" r="0.06" fill="{ink}"/>
-    {darkness.only_in_the_dark(white)}
+    {clip.only_in_the_dark(white)}
 
     """
 }
@@ -86,14 +86,14 @@ pub fn on_spot_map(division: Division, spots: [Circle]) -> List<Html> {
   })
 }
 
-// On the key's tempting mistake and a pupil's page, over `darkness.draw`. All the empty sockets are
-// drawn alike, and not just one that's in a ring, since that one may well be in the answer.
-pub fn on_darkness(division: Division, chosen: Lamps, rings: [Circle]) -> List<Html> {
+// On the key's tempting mistake and a pupil's page, all the empty sockets are drawn alike, and not
+// just one that's in a ring, since that one may well be in the answer.
+pub fn on_darkness(division: Division, chosen: Lamps, rings: [Circle], clip: Clip) -> List<Html> {
   lettered(division.shop, division.sockets(), rings, (socket, center, letter) => {
     if lamps.has(chosen, socket) {
       grouped("lamp", lamp(center, drawing.lamp_color), socket, letter)
     } else {
-      grouped("empty", thin_empty(center), socket, letter)
+      grouped("empty", thin_empty(center, clip), socket, letter)
     }
   })
 }
