@@ -16,7 +16,10 @@ import ./survey { Survey }
 
 pub type Fault = missing_socket | false_reach | false_mark | hole_in_floor | false_dot
 
-// All that's inside the beams is lit, and all that's outside them is dark.
+// All that's inside the beams is lit, and all that's outside them is dark. The first half is rule
+// 3, which `Reach.of` claims too. This adds that no light is left out. It also goes by each beam's
+// three lines, which are what decide whether a piece is lit, and says it in `ruler`'s words. It's
+// only checked for the finished puzzle.
 pub spec fn is_true_reach(beams: [Beam], walls: [Wall], lamp: Point) -> Bool {
   every point: ExactPoint {
     if ruler.is_on_grid(point) {

@@ -59,7 +59,9 @@ fn beams_from(shop: Shop, lamp: Point) -> List<Beam> {
 pub fn Reach.of(shop: Shop, lamp: Point) -> Reach {
   require shop.is_open_floor(lamp)
 
-  // Light never passes through a wall or a shelf.
+  // Rule 3: light never passes through a wall or a shelf. Unlike `audit.is_true_reach`, this covers
+  // every lamp that the search tries, and goes by each beam's corners, which are what the key
+  // draws. It doesn't say that the beams hold all of the light.
   claim every beam in result.beams {
     every wall in shop.walls { beam.stays_clear_of(wall) }
   }

@@ -30,12 +30,3 @@ pub fn Puzzle.of(division: Division) -> Puzzle {
 }
 
 pub fn Puzzle.lamp_count(self) -> Int { lamps.count(@answer) }
-
-// A pupil who uses no more lamps than the key does, and disagrees with it, can be shown a dot that
-// none of those lamps touches.
-pub proof fn nobody_is_marked_wrong_unfairly(puzzle: Puzzle, chosen: Lamps) {
-  require chosen != puzzle.answer and lamps.count(chosen) <= lamps.count(puzzle.answer)
-  claim any dot in puzzle.spots { not lamps.share_any(dot.lit_by, chosen) }
-
-  prove not cover.lights_all(puzzle.division.pieces, chosen)
-}

@@ -1,5 +1,16 @@
-// The rules of NOTES.md, in terms of the floor itself and not of its pieces. Each is proved for any
-// puzzle that has passed its audit, as every one from `maker.make` has.
+// Rules 1, 2, 4 and 5 of NOTES.md, in terms of the floor itself and not of its pieces. Each is
+// proved for any puzzle that has passed its audit, as every one from `maker.make` has.
+//
+// The other rules are claimed beside their code, or only tested:
+// - Rule 3, that light never passes through a wall, is claimed by `light.Reach.of`, and again by
+//   `audit.fault_in` through `audit.is_true_reach`. The comments there say what each adds.
+// - Rule 6, the most tempting answer, is a claim of the type `Puzzle`.
+// - For rule 7, `set_puzzle.run` and `mark_class.run` claim what the sheets, the key and the
+//   pupils' pages are given. What the pages then show is only tested.
+// - Rule 8, the hint's, is claimed by `hint.crossed_out`, and by `set_puzzle.run` for the printed
+//   line. That the sheet and the key stay the same is only tested.
+// - For rule 10, `mark_class.run` claims that marking deletes nothing. The rest is only tested, and
+//   so are rules 9 and 11.
 import ./audit
 import ./cover
 import ./disc { Disc }
@@ -149,7 +160,8 @@ pub proof fn dark_pieces_are_the_dark_floor(puzzle: Puzzle, chosen: Lamps, point
   }
 }
 
-// Rules 2 and 5: whatever the mark says about a pupil's light is true of the floor.
+// Rules 2 and 5: whatever the mark says about a pupil's light is true of the floor. That just the
+// key's sockets are marked right is a claim of `marking.mark`.
 pub proof fn marks_are_true(puzzle: Puzzle, chosen: Lamps) {
   require audit.is_sound(puzzle)
   claim match marking.mark(puzzle, chosen) {
