@@ -12,20 +12,21 @@ from fractions import Fraction
 from pathlib import Path
 from xml.etree import ElementTree
 
+import marks
 import pages
-from marks import LETTERS, Shop, listed, page_at
-from pages import find, sockets_of, tagged
+from support.model import holds, squared_gap
+from support.svg import brightness, find, lamps_of, page_at, points, rings_of, sockets_of, tagged
 
 NEW_LINE = "You won't need the crossed-out sockets."
 
 
 def outclassed(spots):
-    lit = {letter: {spot for spot in spots if letter in spot} for letter in LETTERS}
-    return [letter for letter in LETTERS if any(lit[letter] < lit[other] for other in LETTERS)]
+    lit = {letter: {spot for spot in spots if letter in spot} for letter in marks.LETTERS}
+    return [letter for letter in marks.LETTERS if any(lit[letter] < lit[other] for other in marks.LETTERS)]
 
 
 def strokes_of(cross):
-    return [pages.points(part) for part in cross.get("d").split("M")[1:]]
+    return [points(part) for part in cross.get("d").split("M")[1:]]
 
 
 def crossed_on(plan):
@@ -37,7 +38,7 @@ def crossed_on(plan):
         [center] = {((p[0] + q[0]) / 2, (p[1] + q[1]) / 2) for p, q in ((a, b), (c, d))}
         assert (b[0] - a[0]) * (d[0] - c[0]) + (b[1] - a[1]) * (d[1] - c[1]) == 0
         assert min(math.dist(a, b), math.dist(c, d)) > 1.4
-        assert pages.brightness(cross.get("stroke")) < 0.2 and float(cross.get("stroke-width")) > 0.12
+        assert brightness(cross.get("stroke")) < 0.2 and float(cross.get("stroke-width")) > 0.12
         crossed.append(letter_at[center])
     return crossed
 
@@ -45,14 +46,14 @@ def crossed_on(plan):
 def check_letters_are_readable(page, plan):
     """Each letter is nearest its own socket and clear of every cross. One that moved is on the floor."""
     pages.check_rings_are_clear(page, plan, "socket")
-    rings, crossed = pages.rings_of(plan), crossed_on(plan)
+    rings, crossed = rings_of(plan), crossed_on(plan)
     for letter in tagged(plan, "text"):
         x, y = Fraction(letter.get("x")), Fraction(letter.get("y"))
         corners = itertools.product((x - 0.33, x + 0.33), (y - 0.33, y + 0.33))
-        is_on_floor = all(sum(pages.holds(ring, at) for ring in rings) == 1 for at in corners)
+        is_on_floor = all(sum(holds(ring, at) for ring in rings) == 1 for at in corners)
         assert is_on_floor or letter.text not in crossed, letter.text
         for cross in find(plan, "cross"):
-            gap = min(math.sqrt(pages.squared_gap((x, y), *stroke)) for stroke in strokes_of(cross))
+            gap = min(math.sqrt(squared_gap((x, y), *stroke)) for stroke in strokes_of(cross))
             assert gap > 0.55 + float(cross.get("stroke-width")) / 2, letter.text
 
 
@@ -71,7 +72,7 @@ def check_is_the_sheet(page, sheet, crossed):
 
 
 def check(seed, count):
-    shop = Shop(seed, count)
+    shop = marks.Shop(seed, count)
     command = shop.command + ["--hint", "--out", "easy"]
     printed = subprocess.run(command, check=True, capture_output=True, text=True).stdout
     for name in (f"{shop.name}-puzzle.svg", f"{shop.name}-key.svg"):
@@ -82,17 +83,17 @@ def check(seed, count):
     crossed = crossed_on(plan)
     assert printed.splitlines() == [
         *(f"Saved {shop.name}-{kind}.svg" for kind in ("puzzle", "key", "hint")),
-        f"{shop.caption}: the answer is {listed(shop.answer)}.",
-        f"The hint crosses out {listed(crossed) if crossed else 'nothing'}.",
+        f"{shop.caption}: the answer is {marks.listed(shop.answer)}.",
+        f"The hint crosses out {marks.listed(crossed) if crossed else 'nothing'}.",
     ]
 
     # The pupil can still find the answer, and still has to look for it.
-    assert set(shop.answer) < set(LETTERS) - set(crossed)
+    assert set(shop.answer) < set(marks.LETTERS) - set(crossed)
 
     expected = outclassed(shop.spots.values())
-    if len(expected) + count == len(LETTERS):
+    if len(expected) + count == len(marks.LETTERS):
         [tempting] = find(page_at(f"{shop.name}-key.svg"), "tempting")
-        expected.remove(min(set(pages.lamps_of(tempting)) - set(shop.answer)))
+        expected.remove(min(set(lamps_of(tempting)) - set(shop.answer)))
     assert crossed == expected
 
     check_letters_are_readable(page, plan)

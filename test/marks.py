@@ -11,16 +11,16 @@ import subprocess
 import sys
 import tempfile
 from pathlib import Path
-from xml.etree import ElementTree
 
 import pages
-from pages import find, rings_of, sockets_of, tagged, words_of
+from support.model import (
+    area, areas_by_light, edges, floor_strips, holds, is_hidden, left_dark, shadows,
+)
+from support.svg import (
+    center_of, find, frame_of, lamps_of, page_at, points, rings_of, sockets_of, tagged, words_of,
+)
 
 LETTERS = "ABCDEFGHIJKL"
-
-
-def page_at(path):
-    return ElementTree.parse(path).getroot()
 
 
 class Shop:
@@ -31,24 +31,24 @@ class Shop:
         subprocess.run(self.command, check=True, capture_output=True)
         [sheet] = find(page_at(f"{self.name}-puzzle.svg"), "puzzle")
         [key] = find(page_at(f"{self.name}-key.svg"), "answer")
-        self.answer = "".join(pages.lamps_of(key))
+        self.answer = "".join(lamps_of(key))
         self.rings, self.sockets = rings_of(sheet), sockets_of(sheet)
-        self.walls = [edge for ring in self.rings for edge in pages.edges(ring)]
-        self.floor = pages.floor_strips(self.walls)
-        self.shadows = {letter: pages.shadows(self.walls, at) for letter, at in self.sockets.items()}
+        self.walls = [edge for ring in self.rings for edge in edges(ring)]
+        self.floor = floor_strips(self.walls)
+        self.shadows = {letter: shadows(self.walls, at) for letter, at in self.sockets.items()}
 
         # Areas are in whole units, which are quicker to add up than fractions and as exact.
-        areas = pages.areas_by_light(self.floor, self.walls, self.sockets)
+        areas = areas_by_light(self.floor, self.walls, self.sockets)
         unit = math.lcm(*(size.denominator for size in areas.values()))
         self.areas = {letters: int(size * unit) for letters, size in areas.items()}
         scarce = ["".join(sorted(each)) for each in areas if not any(part < each for part in areas)]
         self.spots = dict(enumerate(sorted(scarce, key=lambda each: (len(each), each)), 1))
 
     def is_floor(self, point):
-        return sum(pages.holds(ring, point) for ring in self.rings) == 1
+        return sum(holds(ring, point) for ring in self.rings) == 1
 
     def light_at(self, point):
-        return "".join(each for each in LETTERS if not pages.is_hidden(self.shadows[each], point))
+        return "".join(each for each in LETTERS if not is_hidden(self.shadows[each], point))
 
     def missed(self, chosen):
         return [n for n, lit_by in self.spots.items() if chosen and set(lit_by).isdisjoint(chosen)]
@@ -72,16 +72,12 @@ def listed(numbers):
     return pages.names(list(map(str, numbers))) if len(numbers) > 1 else str(numbers[0])
 
 
-def center_of(circle):
-    return float(circle.get("cx")), float(circle.get("cy"))
-
-
 def numbered(plan, kind):
     """The center of each ring or dot, by the number that points to it."""
     found = {}
     for label in find(plan, "number"):
         pointer, text = label
-        start, end = pages.points(pointer.get("d"), float)
+        start, end = points(pointer.get("d"), float)
         assert math.dist(end, (float(text.get("x")), float(text.get("y")))) < 0.51
         gap = lambda circle: abs(math.dist(start, center_of(circle)) - float(circle.get("r")))
         found[int(text.text)] = center_of(min(find(plan, kind), key=gap))
@@ -90,7 +86,7 @@ def numbered(plan, kind):
 
 
 def check_plan(shop, page, plan, kind):
-    assert pages.frame_of(page, plan)[2] == 6
+    assert frame_of(page, plan)[2] == 6
     assert rings_of(plan) == shop.rings and sockets_of(plan) == shop.sockets
     pages.check_sockets_are_readable(plan)
     pages.check_rings_are_clear(page, plan, kind)
@@ -100,7 +96,7 @@ def check_plan(shop, page, plan, kind):
 def check_teachers_page(shop, page, miss_counts):
     [plan] = find(page, "spots")
     check_plan(shop, page, plan, "spot")
-    assert pages.lamps_of(plan) == []
+    assert lamps_of(plan) == []
 
     # All of each spot's dot is on the floor, and lit by exactly its sockets.
     places = numbered(plan, "spot")
@@ -122,7 +118,7 @@ def check_teachers_page(shop, page, miss_counts):
 def check_pupils_page(shop, page, name, chosen, places):
     [plan] = find(page, "retry")
     check_plan(shop, page, plan, "ring")
-    assert "".join(pages.lamps_of(plan)) == chosen
+    assert "".join(lamps_of(plan)) == chosen
     assert numbered(plan, "ring") == {number: places[number] for number in shop.missed(chosen)}
 
     # These are all of its words, so the answer and the other pupils aren't among them.
@@ -139,9 +135,9 @@ def check_pupils_page(shop, page, name, chosen, places):
 
     # What's drawn dark is what their lamps miss, and the dashed lines bound it.
     lamps = [shop.sockets[letter] for letter in chosen]
-    dark = pages.left_dark(shop.floor, shop.walls, lamps)
-    drawn = [pages.points(part, float) for part in find(plan, "dark")[0].get("d").split("Z")[:-1]]
-    assert abs(sum(map(pages.area, dark)) - sum(map(pages.area, drawn))) < 0.01
+    dark = left_dark(shop.floor, shop.walls, lamps)
+    drawn = [points(part, float) for part in find(plan, "dark")[0].get("d").split("Z")[:-1]]
+    assert abs(sum(map(area, dark)) - sum(map(area, drawn))) < 0.01
     probes = [(x + 0.1414, y + 0.1732) for x in range(30) for y in range(26)]
     probes = list(filter(shop.is_floor, probes))[::2] + [(x + 1e-3, y + 2e-3) for x, y in places.values()]
     pages.check_paint(plan, lambda probe: not set(shop.light_at(probe)).isdisjoint(chosen), probes)

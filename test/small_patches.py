@@ -10,7 +10,7 @@ import random
 
 import marks
 import pages
-from pages import find
+from support.svg import find, page_at, sockets_of, tagged
 
 DOT = 0.25
 
@@ -34,10 +34,10 @@ def drawn_patch(rng, socket):
 
 def check_any_patch(plan):
     socket = find(plan, "empty")[0]
-    [center] = pages.sockets_of(socket).values()
+    [center] = sockets_of(socket).values()
 
     # A letter moves out of a ring, which the checks of whole pages see to.
-    socket.remove(*pages.tagged(socket, "text"))
+    socket.remove(*tagged(socket, "text"))
     rng = random.Random(1)
     round_patches = [pages.probes_in(center, radius / 100, 4000) for radius in range(25, 60)]
     for patch in round_patches + [drawn_patch(rng, center) for _ in range(200)]:
@@ -49,8 +49,8 @@ def check_any_patch(plan):
 shop = marks.Shop(730735, 4)
 answers = ["".join(sorted(set(marks.LETTERS) - set(lit_by))) for lit_by in shop.spots.values()]
 folder, _ = marks.mark(shop, [("Sam", chosen) for chosen in answers])
-plans = [find(marks.page_at(path), "retry")[0] for path in sorted(folder.glob("*-pupil-*"))]
-check_any_patch(*find(marks.page_at(f"{shop.name}-key.svg"), "tempting"))
+plans = [find(page_at(path), "retry")[0] for path in sorted(folder.glob("*-pupil-*"))]
+check_any_patch(*find(page_at(f"{shop.name}-key.svg"), "tempting"))
 for plan in plans:
     pages.check_darkness_shows(plan)
 check_any_patch(plans[0])
