@@ -13,7 +13,7 @@ from pathlib import Path
 from xml.etree import ElementTree
 
 import marks
-import pages
+from support.appearance import check_rings_are_clear
 from support.model import holds, squared_gap
 from support.svg import brightness, find, lamps_of, page_at, points, rings_of, sockets_of, tagged
 
@@ -45,7 +45,7 @@ def crossed_on(plan):
 
 def check_letters_are_readable(page, plan):
     """Each letter is nearest its own socket and clear of every cross. One that moved is on the floor."""
-    pages.check_rings_are_clear(page, plan, "socket")
+    check_rings_are_clear(page, plan, "socket")
     rings, crossed = rings_of(plan), crossed_on(plan)
     for letter in tagged(plan, "text"):
         x, y = Fraction(letter.get("x")), Fraction(letter.get("y"))

@@ -13,6 +13,10 @@ import tempfile
 from pathlib import Path
 
 import pages
+from support.appearance import (
+    check_darkness_shows, check_paint, check_rings_are_clear, check_ruler_lines,
+    check_sockets_are_readable,
+)
 from support.model import (
     area, areas_by_light, edges, floor_strips, holds, is_hidden, left_dark, shadows,
 )
@@ -88,8 +92,8 @@ def numbered(plan, kind):
 def check_plan(shop, page, plan, kind):
     assert frame_of(page, plan)[2] == 6
     assert rings_of(plan) == shop.rings and sockets_of(plan) == shop.sockets
-    pages.check_sockets_are_readable(plan)
-    pages.check_rings_are_clear(page, plan, kind)
+    check_sockets_are_readable(plan)
+    check_rings_are_clear(page, plan, kind)
     assert shop.caption in words_of(page)
 
 
@@ -140,9 +144,9 @@ def check_pupils_page(shop, page, name, chosen, places):
     assert abs(sum(map(area, dark)) - sum(map(area, drawn))) < 0.01
     probes = [(x + 0.1414, y + 0.1732) for x in range(30) for y in range(26)]
     probes = list(filter(shop.is_floor, probes))[::2] + [(x + 1e-3, y + 2e-3) for x, y in places.values()]
-    pages.check_paint(plan, lambda probe: not set(shop.light_at(probe)).isdisjoint(chosen), probes)
-    pages.check_ruler_lines(plan, lamps, dark)
-    pages.check_darkness_shows(plan)
+    check_paint(plan, lambda probe: not set(shop.light_at(probe)).isdisjoint(chosen), probes)
+    check_ruler_lines(plan, lamps, dark)
+    check_darkness_shows(plan)
 
 
 def mark(shop, pupils):

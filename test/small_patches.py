@@ -9,7 +9,7 @@ import math
 import random
 
 import marks
-import pages
+from support.appearance import check_darkness_shows, probes_in, share_hidden
 from support.svg import find, page_at, sockets_of, tagged
 
 DOT = 0.25
@@ -28,7 +28,7 @@ def drawn_patch(rng, socket):
         if around_socket and rng.random() < 0.9:
             limit = max(limit, along(socket) + around_socket)
         limits.append((along, limit))
-    probes = pages.probes_in(dot, 0.74, 4000)  # This is the smallest ring, on a pupil's page.
+    probes = probes_in(dot, 0.74, 4000)  # This is the smallest ring, on a pupil's page.
     return [probe for probe in probes if all(along(probe) <= limit for along, limit in limits)]
 
 
@@ -39,9 +39,9 @@ def check_any_patch(plan):
     # A letter moves out of a ring, which the checks of whole pages see to.
     socket.remove(*tagged(socket, "text"))
     rng = random.Random(1)
-    round_patches = [pages.probes_in(center, radius / 100, 4000) for radius in range(25, 60)]
+    round_patches = [probes_in(center, radius / 100, 4000) for radius in range(25, 60)]
     for patch in round_patches + [drawn_patch(rng, center) for _ in range(200)]:
-        hidden = pages.share_hidden(socket, patch)
+        hidden = share_hidden(socket, patch)
         assert hidden <= 1 / 3, f"{hidden:.0%} of the darkness is hidden"
 
 
@@ -52,5 +52,5 @@ folder, _ = marks.mark(shop, [("Sam", chosen) for chosen in answers])
 plans = [find(page_at(path), "retry")[0] for path in sorted(folder.glob("*-pupil-*"))]
 check_any_patch(*find(page_at(f"{shop.name}-key.svg"), "tempting"))
 for plan in plans:
-    pages.check_darkness_shows(plan)
+    check_darkness_shows(plan)
 check_any_patch(plans[0])
