@@ -2,17 +2,12 @@
 """Checks where the built program saves its pages. Only it enforces package.stet's limits."""
 import itertools
 import os
-import subprocess
 import tempfile
 from pathlib import Path
 
+from support import program
+
 PAGES = ["shop-1-3-lamps-key.svg", "shop-1-3-lamps-puzzle.svg"]
-
-
-def run(working_folder, *options):
-    command = [os.environ["PROGRAM"], "--seed", "1", "--lamps", "3", *options]
-    outcome = subprocess.run(command, cwd=working_folder, capture_output=True, text=True)
-    assert (outcome.returncode, outcome.stderr) == (0, ""), (options, outcome.stderr)
 
 
 def check_documents_on_another_disk():
@@ -20,7 +15,7 @@ def check_documents_on_another_disk():
     home.mkdir()
     disk.mkdir()
     (home / "Documents").symlink_to(disk)
-    run(home, "--out", "Documents")
+    program.run(1, 3, "--out", "Documents", cwd=home)
     assert sorted(os.listdir(disk)) == PAGES
 
 
@@ -54,7 +49,7 @@ def check_pages_go_where_the_path_leads():
     for (working_folder, home), route, rest in itertools.product(starts, routes, ("", "new/newer")):
         top = new_machine()
         out = f"{home.format(top=top)}/{route}/{rest}"
-        run(top / working_folder, "--out", out)
+        program.run(1, 3, "--out", out, cwd=top / working_folder)
         folder = (top / working_folder / out).resolve()
         assert files_below(top) == [folder / name for name in PAGES], out
 
@@ -63,7 +58,7 @@ def check_pages_go_in_the_working_folder_by_default():
     for working_folder in ("home", "home/far", "odd [*?] é"):
         top = new_machine()
         for _ in range(2):  # The second run replaces the pages.
-            run(top / working_folder)
+            program.run(1, 3, cwd=top / working_folder)
             assert files_below(top) == [(top / working_folder).resolve() / name for name in PAGES]
 
 

@@ -6,13 +6,13 @@ the ticket's words. Give it seeds as arguments to check other shops.
 """
 import itertools
 import math
-import subprocess
 import sys
 from fractions import Fraction
 from pathlib import Path
 from xml.etree import ElementTree
 
 import marks
+from support import program
 from support.appearance import check_rings_are_clear
 from support.model import holds, squared_gap
 from support.svg import brightness, find, lamps_of, page_at, points, rings_of, sockets_of, tagged
@@ -73,8 +73,7 @@ def check_is_the_sheet(page, sheet, crossed):
 
 def check(seed, count):
     shop = marks.Shop(seed, count)
-    command = shop.command + ["--hint", "--out", "easy"]
-    printed = subprocess.run(command, check=True, capture_output=True, text=True).stdout
+    printed = program.run(seed, count, "--hint", "--out", "easy")
     for name in (f"{shop.name}-puzzle.svg", f"{shop.name}-key.svg"):
         assert Path("easy", name).read_bytes() == Path(name).read_bytes()
 

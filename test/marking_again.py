@@ -3,12 +3,12 @@
 
 This runs the built program, since only it enforces package.stet's limits on listing a folder.
 """
-import os
 import random
 import re
-import subprocess
 import tempfile
 from pathlib import Path
+
+from support import program
 
 PUZZLES = [(1, 3), (1, 4), (11, 3)]
 ANSWERS = ["", "A", "L", "ADHI", "ADIJ", "ABCDEFGHIJKL"]
@@ -33,16 +33,14 @@ def mark(rng, home, folder, options):
     answers = rng.choices(ANSWERS, k=rng.randint(0, 12))
     (home / "class.txt").write_text("".join(f"Sam: {each}\n" for each in answers))
     before = files_in(folder)
-    command = [os.environ["PROGRAM"], "-s", str(seed), "-l", str(count), "--mark", "class.txt"]
-    outcome = subprocess.run(command + options, cwd=home, capture_output=True, text=True)
-    assert (outcome.returncode, outcome.stderr) == (0, ""), outcome.stderr
+    printed = program.run(seed, count, "--mark", "class.txt", *options, cwd=home)
 
     # Each of this puzzle's pupils' pages is named once, as saved or as out of date.
-    lines, after = outcome.stdout.splitlines(), files_in(folder)
+    lines, after = printed.splitlines(), files_in(folder)
     form = re.compile(rf"shop-{seed}-{count}-lamps-pupil-([1-9][0-9]*)\.svg")
     pages = sorted(filter(form.fullmatch, after), key=lambda name: int(form.fullmatch(name)[1]))
-    saved = re.findall(r"^Saved (.*)", outcome.stdout, re.M)
-    old = re.findall(r"^Out of date: (.*)", outcome.stdout, re.M)
+    saved = re.findall(r"^Saved (.*)", printed, re.M)
+    old = re.findall(r"^Out of date: (.*)", printed, re.M)
     assert sorted(saved[1:] + old) == sorted(pages), (saved, old, pages)
 
     # The old ones come last and by number, and every file that wasn't saved is as it was.

@@ -7,12 +7,12 @@ follow from that by the ticket's words. Give it seeds as arguments to check othe
 import itertools
 import math
 import os
-import subprocess
 import sys
 import tempfile
 from pathlib import Path
 
 import pages
+from support import program
 from support.appearance import (
     check_darkness_shows, check_paint, check_rings_are_clear, check_ruler_lines,
     check_sockets_are_readable,
@@ -29,10 +29,9 @@ LETTERS = "ABCDEFGHIJKL"
 
 class Shop:
     def __init__(self, seed, count):
-        self.command = [os.environ["PROGRAM"], "--seed", str(seed), "--lamps", str(count)]
-        self.count, self.name = count, f"shop-{seed}-{count}-lamps"
+        self.seed, self.count, self.name = seed, count, f"shop-{seed}-{count}-lamps"
         self.caption = f"Shop {seed}, {count} lamps"
-        subprocess.run(self.command, check=True, capture_output=True)
+        program.run(seed, count)
         [sheet] = find(page_at(f"{self.name}-puzzle.svg"), "puzzle")
         [key] = find(page_at(f"{self.name}-key.svg"), "answer")
         self.answer = "".join(lamps_of(key))
@@ -153,8 +152,7 @@ def mark(shop, pupils):
     """Checks what's printed, which pages are saved and the teacher's page."""
     folder = Path(tempfile.mkdtemp(dir="."))
     Path("class.txt").write_text("".join(f"{name}: {chosen}\n" for name, chosen in pupils), "utf-8")
-    command = shop.command + ["--mark", "class.txt", "--out", folder]
-    printed = subprocess.run(command, check=True, capture_output=True, encoding="utf-8").stdout
+    printed = program.run(shop.seed, shop.count, "--mark", "class.txt", "--out", folder)
 
     missed = [shop.missed(chosen) for _, chosen in pupils]
     counts = {number: sum(number in each for each in missed) for number in shop.spots}

@@ -5,13 +5,12 @@ Give it seeds as arguments to check other shops.
 """
 import itertools
 import math
-import os
 import re
-import subprocess
 import sys
 from fractions import Fraction
 from xml.etree import ElementTree
 
+from support import program
 from support.appearance import (
     check_darkness_shows, check_paint, check_rings_are_clear, check_ruler_lines,
     check_sockets_are_readable,
@@ -95,8 +94,7 @@ def names(letters):
 
 
 def check(seed, count):
-    command = [os.environ["PROGRAM"], "--seed", str(seed), "--lamps", str(count)]
-    printed = subprocess.run(command, check=True, capture_output=True, text=True).stdout
+    printed = program.run(seed, count)
     name = f"shop-{seed}-{count}-lamps"
     page = ElementTree.parse(f"{name}-puzzle.svg").getroot()
     key = ElementTree.parse(f"{name}-key.svg").getroot()

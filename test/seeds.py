@@ -4,9 +4,9 @@
 Teachers mark sheets that they printed long ago, so if this fails, mend the search and not the table.
 """
 import hashlib
-import os
-import subprocess
-from xml.etree import ElementTree
+
+from support import program
+from support.svg import page_at
 
 # For each seed, a fingerprint of its puzzle with 3, 4 and 5 lamps.
 PUZZLES = {
@@ -27,9 +27,8 @@ PUZZLES = {
 
 def fingerprint(seed, count):
     """Covers the walls, the sockets and the answer, and not how they're drawn."""
-    command = [os.environ["PROGRAM"], "--seed", str(seed), "--lamps", str(count)]
-    printed = subprocess.run(command, check=True, capture_output=True, text=True).stdout
-    sheet = list(ElementTree.parse(f"shop-{seed}-{count}-lamps-puzzle.svg").iter())
+    printed = program.run(seed, count)
+    sheet = list(page_at(f"shop-{seed}-{count}-lamps-puzzle.svg").iter())
     walls = [each.get("points") for each in sheet if each.get("class") in ("floor", "shelf")]
     sockets = [f"{each.get('cx')},{each.get('cy')}" for each in sheet if each.get("class") == "socket"]
     return hashlib.sha256("\n".join(walls + sockets + printed.splitlines()[-1:]).encode()).hexdigest()[:8]
