@@ -11,18 +11,18 @@ from fractions import Fraction
 from pathlib import Path
 from xml.etree import ElementTree
 
-import marks
 from support import program
 from support.appearance import check_rings_are_clear
 from support.model import holds, squared_gap
-from support.svg import brightness, find, lamps_of, page_at, points, rings_of, sockets_of, tagged
+from support.shop import LETTERS, Shop, listed
+from support.svg import brightness, find, page_at, points, rings_of, sockets_of, tagged
 
 NEW_LINE = "You won't need the crossed-out sockets."
 
 
 def outclassed(spots):
-    lit = {letter: {spot for spot in spots if letter in spot} for letter in marks.LETTERS}
-    return [letter for letter in marks.LETTERS if any(lit[letter] < lit[other] for other in marks.LETTERS)]
+    lit = {letter: {spot for spot in spots if letter in spot} for letter in LETTERS}
+    return [letter for letter in LETTERS if any(lit[letter] < lit[other] for other in LETTERS)]
 
 
 def strokes_of(cross):
@@ -72,7 +72,7 @@ def check_is_the_sheet(page, sheet, crossed):
 
 
 def check(seed, count):
-    shop = marks.Shop(seed, count)
+    shop = Shop(seed, count)
     printed = program.run(seed, count, "--hint", "--out", "easy")
     for name in (f"{shop.name}-puzzle.svg", f"{shop.name}-key.svg"):
         assert Path("easy", name).read_bytes() == Path(name).read_bytes()
@@ -82,21 +82,20 @@ def check(seed, count):
     crossed = crossed_on(plan)
     assert printed.splitlines() == [
         *(f"Saved {shop.name}-{kind}.svg" for kind in ("puzzle", "key", "hint")),
-        f"{shop.caption}: the answer is {marks.listed(shop.answer)}.",
-        f"The hint crosses out {marks.listed(crossed) if crossed else 'nothing'}.",
+        f"{shop.caption}: the answer is {listed(shop.answer)}.",
+        f"The hint crosses out {listed(crossed) if crossed else 'nothing'}.",
     ]
 
     # The pupil can still find the answer, and still has to look for it.
-    assert set(shop.answer) < set(marks.LETTERS) - set(crossed)
+    assert set(shop.answer) < set(LETTERS) - set(crossed)
 
     expected = outclassed(shop.spots.values())
-    if len(expected) + count == len(marks.LETTERS):
-        [tempting] = find(page_at(f"{shop.name}-key.svg"), "tempting")
-        expected.remove(min(set(lamps_of(tempting)) - set(shop.answer)))
+    if len(expected) + count == len(LETTERS):
+        expected.remove(min(set(shop.tempting) - set(shop.answer)))
     assert crossed == expected
 
     check_letters_are_readable(page, plan)
-    check_is_the_sheet(page, page_at(f"{shop.name}-puzzle.svg"), crossed)
+    check_is_the_sheet(page, shop.sheet, crossed)
 
 
 if __name__ == "__main__":

@@ -11,68 +11,17 @@ import sys
 import tempfile
 from pathlib import Path
 
-import pages
 from support import program
 from support.appearance import (
     check_darkness_shows, check_paint, check_rings_are_clear, check_ruler_lines,
     check_sockets_are_readable,
 )
-from support.model import (
-    area, areas_by_light, edges, floor_strips, holds, is_hidden, left_dark, shadows,
-)
+from support.model import total_area
+from support.shop import LETTERS, Shop, listed
 from support.svg import (
-    center_of, find, frame_of, lamps_of, page_at, points, rings_of, sockets_of, tagged, words_of,
+    center_of, find, frame_of, lamps_of, page_at, patches_of, points, rings_of, sockets_of, tagged,
+    words_of,
 )
-
-LETTERS = "ABCDEFGHIJKL"
-
-
-class Shop:
-    def __init__(self, seed, count):
-        self.seed, self.count, self.name = seed, count, f"shop-{seed}-{count}-lamps"
-        self.caption = f"Shop {seed}, {count} lamps"
-        program.run(seed, count)
-        [sheet] = find(page_at(f"{self.name}-puzzle.svg"), "puzzle")
-        [key] = find(page_at(f"{self.name}-key.svg"), "answer")
-        self.answer = "".join(lamps_of(key))
-        self.rings, self.sockets = rings_of(sheet), sockets_of(sheet)
-        self.walls = [edge for ring in self.rings for edge in edges(ring)]
-        self.floor = floor_strips(self.walls)
-        self.shadows = {letter: shadows(self.walls, at) for letter, at in self.sockets.items()}
-
-        # Areas are in whole units, which are quicker to add up than fractions and as exact.
-        areas = areas_by_light(self.floor, self.walls, self.sockets)
-        unit = math.lcm(*(size.denominator for size in areas.values()))
-        self.areas = {letters: int(size * unit) for letters, size in areas.items()}
-        scarce = ["".join(sorted(each)) for each in areas if not any(part < each for part in areas)]
-        self.spots = dict(enumerate(sorted(scarce, key=lambda each: (len(each), each)), 1))
-
-    def is_floor(self, point):
-        return sum(holds(ring, point) for ring in self.rings) == 1
-
-    def light_at(self, point):
-        return "".join(each for each in LETTERS if not is_hidden(self.shadows[each], point))
-
-    def missed(self, chosen):
-        return [n for n, lit_by in self.spots.items() if chosen and set(lit_by).isdisjoint(chosen)]
-
-    def percent(self, chosen):
-        lit = sum(size for letters, size in self.areas.items() if not letters.isdisjoint(chosen))
-        hundredths = 10_000 * lit // sum(self.areas.values())
-        return f"{hundredths // 100}.{hundredths % 100:02}%"
-
-    def verdict(self, chosen):
-        if not chosen:
-            return "no answer"
-        if chosen == self.answer:
-            return f"{chosen} is right"
-        if self.percent(chosen) == "100.00%":
-            return f"{chosen} lights it all, but with {len(chosen)} lamps"
-        return f"{chosen} lights {self.percent(chosen)}, misses {listed(self.missed(chosen))}"
-
-
-def listed(numbers):
-    return pages.names(list(map(str, numbers))) if len(numbers) > 1 else str(numbers[0])
 
 
 def numbered(plan, kind):
@@ -138,12 +87,12 @@ def check_pupils_page(shop, page, name, chosen, places):
 
     # What's drawn dark is what their lamps miss, and the dashed lines bound it.
     lamps = [shop.sockets[letter] for letter in chosen]
-    dark = left_dark(shop.floor, shop.walls, lamps)
-    drawn = [points(part, float) for part in find(plan, "dark")[0].get("d").split("Z")[:-1]]
-    assert abs(sum(map(area, dark)) - sum(map(area, drawn))) < 0.01
+    dark = shop.dark_with(chosen)
+    drawn = patches_of(find(plan, "dark")[0])
+    assert abs(total_area(dark) - total_area(drawn)) < 0.01
     probes = [(x + 0.1414, y + 0.1732) for x in range(30) for y in range(26)]
     probes = list(filter(shop.is_floor, probes))[::2] + [(x + 1e-3, y + 2e-3) for x, y in places.values()]
-    check_paint(plan, lambda probe: not set(shop.light_at(probe)).isdisjoint(chosen), probes)
+    check_paint(plan, lambda probe: shop.is_lit(chosen, probe), probes)
     check_ruler_lines(plan, lamps, dark)
     check_darkness_shows(plan)
 

@@ -10,6 +10,7 @@ import random
 
 import marks
 from support.appearance import check_darkness_shows, probes_in, share_hidden
+from support.shop import LETTERS, Shop
 from support.svg import find, page_at, sockets_of, tagged
 
 DOT = 0.25
@@ -46,11 +47,11 @@ def check_any_patch(plan):
 
 
 # Each pupil has every lamp that misses a spot, which leaves the least darkness around it.
-shop = marks.Shop(730735, 4)
-answers = ["".join(sorted(set(marks.LETTERS) - set(lit_by))) for lit_by in shop.spots.values()]
+shop = Shop(730735, 4)
+answers = ["".join(sorted(set(LETTERS) - set(lit_by))) for lit_by in shop.spots.values()]
 folder, _ = marks.mark(shop, [("Sam", chosen) for chosen in answers])
 plans = [find(page_at(path), "retry")[0] for path in sorted(folder.glob("*-pupil-*"))]
-check_any_patch(*find(page_at(f"{shop.name}-key.svg"), "tempting"))
+check_any_patch(*find(shop.key, "tempting"))
 for plan in plans:
     check_darkness_shows(plan)
 check_any_patch(plans[0])

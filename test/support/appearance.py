@@ -4,7 +4,9 @@ import math
 from fractions import Fraction
 
 from support.model import edges, holds, is_hidden, shadows, squared_gap
-from support.svg import brightness, find, frame_of, points, rings_of, sockets_of, tagged
+from support.svg import (
+    brightness, center_of, find, frame_of, patches_of, points, rings_of, sockets_of, tagged,
+)
 
 
 def layers_of(panel):
@@ -136,9 +138,9 @@ def share_hidden(socket, dark_probes):
 
 def check_darkness_shows(panel):
     """Empty sockets hide at most a third of the darkness in each ring."""
-    dark = [points(part, float) for part in find(panel, "dark")[0].get("d").split("Z")[:-1]]
+    dark = patches_of(find(panel, "dark")[0])
     for ring in find(panel, "ring"):
-        center, radius = (float(ring.get("cx")), float(ring.get("cy"))), float(ring.get("r"))
+        center, radius = center_of(ring), float(ring.get("r"))
         is_near = lambda socket: math.dist(center, *sockets_of(socket).values()) < radius + 2
         near = list(filter(is_near, find(panel, "empty")))
         if near:

@@ -14,6 +14,10 @@ def area(ring):
     return abs(sum(a[0] * b[1] - a[1] * b[0] for a, b in edges(ring))) / 2
 
 
+def total_area(rings):
+    return sum(map(area, rings))
+
+
 def turn(a, b, c):
     return (b[0] - a[0]) * (c[1] - a[1]) - (b[1] - a[1]) * (c[0] - a[0])
 
@@ -91,7 +95,7 @@ def areas_by_light(floor, walls, sockets):
         for letters, rings in regions.items():
             finer[letters | {letter}], finer[letters] = lit_and_dark(rings, walls, lamp)
         regions = {letters: rings for letters, rings in finer.items() if rings}
-    return {letters: sum(map(area, rings)) for letters, rings in regions.items()}
+    return {letters: total_area(rings) for letters, rings in regions.items()}
 
 
 def holds(ring, point):

@@ -12,6 +12,11 @@ def points(text, number=Fraction):
     return [(number(x), number(y)) for x, y in re.findall(r"(-?[\d.]+),(-?[\d.]+)", text)]
 
 
+def patches_of(path):
+    """The rings of a path that's made of closed parts."""
+    return [points(part, float) for part in path.get("d").split("Z")[:-1]]
+
+
 def find(element, name):
     return [each for each in element.iter() if name in (each.get("class"), each.get("id"))]
 
