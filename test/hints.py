@@ -1,8 +1,8 @@
 #!/usr/bin/env python3
 """Makes hints with the built program, and checks what it prints and draws against the puzzle sheet.
 
-As in marks.py, the spots are worked out again from the sheet's walls. The crosses follow from them by
-the ticket's words. Give it seeds as arguments to check other shops.
+The spots are worked out again from the sheet's walls. The crosses follow from them by the rules in
+README.md and NOTES.md. Give it seeds as arguments to check other shops.
 """
 import itertools
 import math
@@ -98,9 +98,8 @@ def check(seed, count):
     check_is_the_sheet(page, shop.sheet, crossed)
 
 
-if __name__ == "__main__":
-    # In shop 7, H is in an alcove. Shop 1 would be left with just its answer, and 294 has no crosses.
-    usual = [(7, 5), (1, 3), (294, 5)]
-    for seed, count in list(itertools.product(sys.argv[1:], (3, 4, 5))) or usual:
-        print(f"hinting at shop {seed} with {count} lamps", flush=True)
-        check(seed, count)
+# In shop 7, H is in an alcove. Shop 1 would be left with just its answer, and 294 has no crosses.
+usual = [(7, 5), (1, 3), (294, 5)]
+for seed, count in list(itertools.product(sys.argv[1:], (3, 4, 5))) or usual:
+    print(f"hinting at shop {seed} with {count} lamps", flush=True)
+    check(seed, count)

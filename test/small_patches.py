@@ -8,8 +8,8 @@ wall is within a square of a socket, so only the edges of shadows bound the dark
 import math
 import random
 
-import marks
 from support.appearance import check_darkness_shows, probes_in, share_hidden
+from support.marking import mark
 from support.shop import LETTERS, Shop
 from support.svg import find, page_at, sockets_of, tagged
 
@@ -49,7 +49,7 @@ def check_any_patch(plan):
 # Each pupil has every lamp that misses a spot, which leaves the least darkness around it.
 shop = Shop(730735, 4)
 answers = ["".join(sorted(set(LETTERS) - set(lit_by))) for lit_by in shop.spots.values()]
-folder, _ = marks.mark(shop, [("Sam", chosen) for chosen in answers])
+folder, _ = mark(shop, [("Sam", chosen) for chosen in answers])
 plans = [find(page_at(path), "retry")[0] for path in sorted(folder.glob("*-pupil-*"))]
 check_any_patch(*find(shop.key, "tempting"))
 for plan in plans:
