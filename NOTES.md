@@ -12,7 +12,7 @@
    of the floor is lit.
 6. The wrong answer in the key is the most tempting one: it has as many lamps as the right answer,
    and lights the most floor.
-7. Every page of a puzzle shows the same shop. No page for pupils gives the answer away, and a
+7. The sheet and the key show the same shop. No page for pupils gives the answer away, and a
    pupil's own page says nothing of another pupil.
 8. The hint never crosses out a socket of the answer, and always leaves more sockets than there are
    lamps. The printed line names just the sockets that its page crosses out, and the sheet and the key
@@ -37,7 +37,8 @@ These are the ones that neither SPEC.md nor README.md gives.
   this answer leaves dark, and rings one patch that has room for the dot.
 
 ### Options, folders and exit codes
-- A seed is a whole number from 0 up. With none, the command picks one below a million.
+- A seed is a whole number from 0 up. With none, the command picks one below a million. It's at the
+  foot of each page.
 - A wrong option is exit 2, and nothing is saved. The message names the long form of an option that's
   given twice, in either spelling and even with the same value. It names what `--mark` is missing, but
   for `--hint` with `--mark` it names `--hint`, whatever else is missing.
@@ -54,8 +55,9 @@ These are the ones that neither SPEC.md nor README.md gives.
 ### The hint
 - Its page is saved after the key. It's the sheet, with the crosses and the line "You won't need the
   crossed-out sockets." It shows no spots.
-- A socket that lights no spot is crossed out, and two that light the same spots don't rule each other
-  out. With none to cross out, the printed line says "nothing", and the page lacks its extra line.
+- Any other socket with a spot rules out one that lights none, but two that light the same spots don't
+  rule each other out. With none to cross out, the printed line says "nothing", and the page lacks its
+  extra line.
 - The socket that's spared is the first of the key's tempting mistake that isn't in the answer. A hint
   may leave just one socket besides the answer's.
 

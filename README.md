@@ -83,9 +83,9 @@ it's proved that:
 - There's such a patch at the key's dark corner, and at each spot that a pupil is marked as missing.
 - A pupil who's marked right, or as having too many lamps, lights the whole floor.
 
-The proved dot is 2.9998 mm across, to allow for rounding, and a point on the very edge of a shadow may
-count as both lit and dark. The search also checks that each puzzle has the near misses that NOTES.md
-promises.
+The proved dot is 2.9998 mm across, to allow for rounding, and a point exactly in line with a wall, or
+with a lamp and a corner, may count as both lit and dark. The search also checks that each puzzle is as
+hard as NOTES.md says.
 
 **These are proved, with no check at run time:**
 - A pupil is marked right exactly when the sockets read for them are the key's.
@@ -96,7 +96,7 @@ promises.
 **These are only tested:**
 - The pages and the printed lines show what the program worked out, at the right scale and legibly. No
   page for pupils gives the answer away, or says anything of another pupil.
-- Areas are measured correctly. The percentages, the near misses and the tempting answer rest on that.
+- Areas are measured correctly. The percentages, the hardness and the tempting answer rest on that.
 - The options and the class file are read correctly, pages get the right names and folder, and the
   right ones are named as out of date.
 - Seeds last, and the search ends with a puzzle that passes the audit. All of 9,000 did.
